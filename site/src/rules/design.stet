@@ -1,0 +1,22 @@
+// The choices that make up one ventilation design.
+import ./school { Room, room_count }
+
+pub const smallest_fan = 1000
+pub const largest_fan = 5000
+pub const widest_share = 60
+
+// What the fan delivers at full speed, in liters a second.
+pub type FanSize = Int where smallest_fan <= it <= largest_fan
+
+// How far a room's damper is open. Only the proportions between the rooms matter.
+pub type Share = Int where 0 <= it <= widest_share
+
+pub data Design {
+  fan_size: FanSize,
+  shares: [Share; room_count] = [10, 10, 10, 12, 10, 10, 10, 36, 12],
+  has_sensors: Bool = false,
+  has_flush: Bool = false,
+  has_heat_recovery: Bool = false,
+}
+
+pub fn Design.share(self, room: Room) -> Share { @shares[Int(room)] }

@@ -1,0 +1,106 @@
+// How much air the fan delivers in a minute, and which rooms get it. Flows are in liters a second,
+// and a list of them is in the order of `Room.all`.
+import ./design { Design }
+import ./school { Room, room_count }
+
+// Any faster than this and the fan would be too loud to teach over.
+pub const quiet_percent = 60
+
+// A sensor asks for a percentage of its room's scheduled air, which rises between these two points.
+pub const sensor_idle = SensorPoint { ppm: 600, percent: 20 }
+pub const sensor_full = SensorPoint { ppm: 1400, percent: 260 }
+
+pub data SensorPoint { ppm: Int, percent: Int }
+
+pub type Airflow { pub readonly delivered: Int, pub readonly supplies: List<Int> }
+  claim @supplies.size == room_count
+  claim @supplies.sum() == @delivered
+  claim every supply in @supplies { supply >= 0 }
+
+pub fn Airflow.supply(self, room: Room) -> Int { @supplies[Int(room)] }
+
+pub fn quiet_flow(design: Design) -> Int { design.fan_size * quiet_percent / 100 }
+
+// Divides a flow in proportion to some weights. What's lost to rounding one part goes to the next.
+fn divide(flow: Int, weights: [Int]) -> List<Int> {
+  proved require flow >= 0 and every weight in weights { weight >= 0 }
+  claim result.size == weights.size
+  claim result.sum() == if weights.sum() == 0 { 0 } else { flow }
+  claim every part in result { part >= 0 }
+
+  // No part is a whole liter away from its exact proportion.
+  claim every i in 0..weights.size {
+    weights.sum() == 0 or (result[i] * weights.sum() - flow * weights[i]).abs() < weights.sum()
+  }
+
+  whole = weights.sum()
+  if whole == 0 { return List.filled(weights.size, 0) }
+
+  var parts = List<Int>(), remainder = 0
+  for at, weight in weights {
+    invariant 0 <= remainder < whole
+    invariant parts.sum() * whole + remainder == flow * weights[..at].sum()
+
+    owed = flow * weight + remainder
+    parts.push(owed / whole)
+    remainder = owed % whole
+  }
+
+  parts
+}
+
+// The designer's schedule: what each room gets at quiet speed, before sensors or a flush.
+pub fn schedule(design: Design) -> List<Int> {
+  divide(quiet_flow(design), design.shares.map(share => Int(share)))
+}
+
+fn sensor_percent(ppm: Int) -> Int {
+  rise = ppm.clamp(sensor_idle.ppm, sensor_full.ppm) - sensor_idle.ppm
+  sensor_idle.percent
+    + rise * (sensor_full.percent - sensor_idle.percent) / (sensor_full.ppm - sensor_idle.ppm)
+}
+
+// If the sensors ask for more than the fan can quietly give, every room is cut back alike.
+fn quiet_supplies(design: Design, readings: [Int]) -> List<Int> {
+  require readings.size == room_count
+  claim result.size == room_count and result.sum() <= quiet_flow(design)
+  claim every supply in result { supply >= 0 }
+
+  scheduled = schedule(design)
+  if not design.has_sensors { return scheduled }
+
+  asked = List.filled_by(room_count, i => scheduled[i] * sensor_percent(readings[i]) / 100)
+  if asked.sum() <= quiet_flow(design) { asked } else { divide(quiet_flow(design), asked) }
+}
+
+// `readings` has each room's ppm. A flush runs the fan flat out, and the extra air is divided
+// among the `flushed` rooms.
+pub fn airflow(design: Design, readings: [Int], flushed: [Room]) -> Airflow {
+  require readings.size == room_count
+  claim result.delivered <= design.fan_size
+  claim if flushed.is_empty() { result.delivered <= quiet_flow(design) }
+
+  // Flushing one room never takes air away from another.
+  claim every i in 0..room_count { result.supplies[i] >= quiet_supplies(design, readings)[i] }
+
+  usual = quiet_supplies(design, readings)
+  weights: List<Int> =
+    Room.all.map(room => if flushed.has(room) { Int(design.share(room)) } else { 0 })
+  extra = divide(design.fan_size - usual.sum(), weights)
+  Airflow { delivered: usual.sum() + extra.sum(), supplies: add_flows(usual, extra) }
+}
+
+fn add_flows(first: [Int], second: [Int]) -> List<Int> {
+  proved require first.size == second.size
+  claim result.size == first.size and result.sum() == first.sum() + second.sum()
+  claim every i in 0..first.size { result[i] == first[i] + second[i] }
+
+  var sums = List<Int>()
+  for i in 0..first.size {
+    invariant sums.sum() == first[..i].sum() + second[..i].sum()
+
+    sums.push(first[i] + second[i])
+  }
+
+  sums
+}
