@@ -1,0 +1,51 @@
+// The mixing model. Each room is one well-stirred box of air, worked out a minute at a time in
+// whole numbers, so that every machine gets exactly the same answers.
+import ./school { Room }
+
+pub const outdoor_ppm = 420
+
+// Carbon dioxide above the outdoor level, in parts per billion.
+pub type Excess = Int where it >= 0
+
+pub fn to_ppm(excess: Excess) -> Int { outdoor_ppm + (excess + 500) / 1000 }
+
+// Stirs in a minute's breath and fresh air, and lets as much of the mixture out again. `supply` is
+// in liters a second, and `breath` in milliliters.
+pub fn mix(room: Room, excess: Excess, supply: Int, breath: Int) -> Excess {
+  require supply >= 0 and breath >= 0
+
+  // An empty room never gets worse.
+  claim if breath == 0 { result <= excess }
+
+  room_liters = room.cubic_meters * 1000
+  fresh_liters = (supply + room.leak) * 60
+  (excess * room_liters + breath * 1_000_000) / (room_liters + fresh_liters)
+}
+
+pub proof fn more_air_never_hurts(
+  room: Room,
+  excess: Excess,
+  less: Size,
+  more: Size,
+  breath: Size,
+) {
+  require less <= more
+  claim mix(room, excess, more, breath) <= mix(room, excess, less, breath)
+}
+
+test "a lesson stays within 15 ppm of the textbook curve, and settles where it does" {
+  // 8.4 liters a minute into 110 liters a second of fresh air levels off 1273 ppm above outdoors.
+  var excess: Excess = 0
+  for minute in 1..=400 {
+    excess = mix(:english, excess, 100, 8400)
+    exact = 420.0 + 1272.7 * (1.0 - (-F64(minute) * 6600.0 / 170_000.0).exp())
+    expect (F64(to_ppm(excess)) - exact).abs() < 15.0
+  }
+
+  expect to_ppm(excess) == 1693
+}
+
+test "with no supply, a room clears only by its leaks" {
+  // 600 liters leak into 170,000.
+  expect mix(:english, 1_706_000, 0, 0) == 1_700_000
+}

@@ -1,0 +1,90 @@
+// A whole day under a design, worked out before anything is played. The page only looks things up
+// in a Replay, so how it's played back can't change a result.
+import ./bells { Minute, day_length }
+import ./days { Day }
+import ./design { Design }
+import ./fan { Airflow }
+import ./mixing { Excess }
+import ./school { Room, room_count }
+
+// The air in each room as a minute begins, and what the fan does during that minute.
+data Frame { excess: List<Excess>, airflow: Airflow }
+
+pub type Replay { pub readonly day: Day, pub readonly design: Design, frames: List<Frame> }
+  claim @frames.size == day_length + 1
+  claim every frame in @frames { frame.airflow.delivered <= @design.fan_size }
+
+pub fn Replay.new(day: Day, design: Design) -> Replay {
+  claim result.day == day and result.design == design
+
+  var frames = List<Frame>()
+  var excess: List<Excess> = List.filled(room_count, 0)
+  for minute in 0..=day_length {
+    readings = excess.map(level => mixing.to_ppm(level))
+    airflow = fan.airflow(design, readings, flushed_rooms(day, design, minute))
+    frame = Frame { excess, airflow }
+    excess = frame.next_excess(day, minute)
+    frames.push(frame)
+  }
+
+  Replay { day, design, frames }
+}
+
+fn Frame.next_excess(self, day: Day, minute: Minute) -> List<Excess> {
+  Room.all.map(room => {
+    mixing.mix(room, @excess[Int(room)], @airflow.supply(room), day.crowd(room, minute).breath())
+  })
+}
+
+// A flush lasts for a changeover, and clears the rooms that were in use just before it.
+fn flushed_rooms(day: Day, design: Design, minute: Minute) -> List<Room> {
+  if not design.has_flush or bells.changing_to(minute) is none { return [] }
+  ended = bells.session_at(minute)
+  Room.all.filter(room => design.share(room) > 0 and day.crowd(room, ended.start).people() > 0)
+}
+
+pub fn Replay.airflow(self, minute: Minute) -> read Airflow {
+  claim result.supplies.sum() == result.delivered and result.delivered <= @design.fan_size
+
+  @frames[minute].airflow
+}
+
+pub fn Replay.ppm(self, room: Room, minute: Minute) -> Int {
+  mixing.to_ppm(@frames[minute].excess[Int(room)])
+}
+
+// A room's ppm at every minute of the day.
+pub fn Replay.readings(self, room: Room) -> List<Int> {
+  @frames.map(frame => mixing.to_ppm(frame.excess[Int(room)]))
+}
+
+pub fn Replay.flushed_rooms(self, minute: Minute) -> List<Room> {
+  flushed_rooms(@day, @design, minute)
+}
+
+pub table Side | label: Str | letter: Str {
+  a            | "Design A" | "A"
+  b            | "Design B" | "B"
+}
+
+pub fn Side.other(self) -> Side {
+  if self == :a { :b } else { :a }
+}
+
+// Two designs that face one day. The page gets all of its figures from one of these.
+pub type Comparison { pub readonly day: Day, a: Replay, b: Replay }
+  claim @a.day == @day and @b.day == @day
+  claim identical(@a, Replay.new(@day, @a.design))
+  claim identical(@b, Replay.new(@day, @b.design))
+
+pub fn Comparison.new(day: Day, a: Design, b: Design) -> Comparison {
+  claim result.day == day and result.side(:a).design == a and result.side(:b).design == b
+
+  Comparison { day, a: Replay(day, a), b: Replay(day, b) }
+}
+
+pub fn Comparison.side(self, side: Side) -> read Replay {
+  claim result.day == @day
+
+  if side == :a { @a } else { @b }
+}
