@@ -1,0 +1,56 @@
+// What a design costs to run: the fan's electricity, and the heat that leaves with the stale air.
+import ./bells { Minute }
+import ./design { Design }
+import ./replay { Replay }
+
+pub const indoor_celsius = 20
+pub const recovered_percent = 75
+
+// A heat exchanger is harder to blow through.
+pub const recovery_drag_percent = 30
+
+// A fan draws 0.5 watts for each liter a second at a crawl. That rises with the square of its
+// speed, to 2 watts when it's flat out.
+fn fan_watts(design: Design, flow: Int) -> Int {
+  milliwatts_each = 500 + 1500 * flow * flow / (design.fan_size * design.fan_size)
+  percent = if design.has_heat_recovery { 100 + recovery_drag_percent } else { 100 }
+  flow * milliwatts_each * percent / 100_000
+}
+
+// It takes 1.2 joules to warm a liter of air by one degree.
+fn heat_watts(design: Design, flow: Int, outdoor_celsius: Int) -> Int {
+  percent = if design.has_heat_recovery { 100 - recovered_percent } else { 100 }
+  flow * 12 * (indoor_celsius - outdoor_celsius) * percent / 1000
+}
+
+pub data Energy { fan_watt_hours: Int, heat_watt_hours: Int }
+
+pub fn used_until(replay: Replay, until: Minute) -> Energy {
+  var fan = 0, heat = 0
+  for minute in 0..until {
+    flow = replay.airflow(minute).delivered
+    fan += fan_watts(replay.design, flow)
+    heat += heat_watts(replay.design, flow, replay.day.celsius)
+  }
+
+  Energy { fan_watt_hours: fan / 60, heat_watt_hours: heat / 60 }
+}
+
+test "a steady fan uses the same energy every hour" {
+  // 1200 L/s at 1.04 W each is 1248 W, and warming it by 12 degrees takes 17,280 W.
+  replay = Replay(:wet, Design { fan_size: 2000 })
+  expect used_until(replay, 0) == Energy { fan_watt_hours: 0, heat_watt_hours: 0 }
+  expect used_until(replay, 60) == Energy { fan_watt_hours: 1248, heat_watt_hours: 17_280 }
+  expect used_until(replay, 420) == Energy { fan_watt_hours: 8736, heat_watt_hours: 120_960 }
+}
+
+test "heat recovery saves heat and costs fan energy" {
+  replay = Replay(:exams, Design { fan_size: 2000, has_heat_recovery: true })
+  expect used_until(replay, 60) == Energy { fan_watt_hours: 1622, heat_watt_hours: 7920 }
+}
+
+test "a flush is paid for at full speed" {
+  // There are 85 quiet minutes, and then five at 4000 W that lose heat at 28,800 W.
+  replay = Replay(:wet, Design { fan_size: 2000, has_flush: true })
+  expect used_until(replay, 90) == Energy { fan_watt_hours: 2101, heat_watt_hours: 26_880 }
+}
