@@ -1,4 +1,4 @@
-// Larkfield Middle School, which is made up: its rooms, its classes and the things that they do.
+// Larkfield School, which is made up: its rooms, its classes and the things that they do.
 
 pub const room_count = 9
 

@@ -1,0 +1,18 @@
+// The thresholds that turn a reading into a word. They judge the air, and never change it.
+
+pub const lowest_limit = 600
+pub const highest_limit = 2500
+
+pub type Limit = Int where lowest_limit <= it <= highest_limit
+pub type Quality = fresh | stuffy | stale
+
+pub data Limits { stuffy: Limit = 1000, stale: Limit = 1500 } where stuffy <= stale
+
+pub fn Limits.judge(self, ppm: Int) -> Quality {
+  if ppm >= @stale { :stale } else if ppm >= @stuffy { :stuffy } else { :fresh }
+}
+
+test "a reading that's exactly on a threshold takes the worse word" {
+  expect [999, 1000, 1499, 1500].map(ppm => Limits {}.judge(ppm))
+    == [:fresh, :stuffy, :stuffy, :stale]
+}

@@ -1,0 +1,13 @@
+// What's being studied: a day, two designs and the thresholds. Every result follows from these.
+import ./rules/days { Day }
+import ./rules/design { Design }
+import ./rules/limits { Limits }
+import ./rules/replay { Comparison }
+
+pub var day = Day.wet
+pub var limits = Limits {}
+
+pub live comparison =
+  Comparison(@day, Design { fan_size: 2000 }, Design { fan_size: 2400, has_sensors: true })
+
+pub fn choose_day(chosen: Day) { @day = chosen }

@@ -1,0 +1,2 @@
+.plan { display: grid; gap: 0.6rem; align-content: start; padding: 0.75rem; }
+svg { display: block; width: 100%; border-radius: 10px; user-select: none; }

@@ -1,0 +1,30 @@
+// One design's floor plan, at the moment that's on show.
+import ../playback
+import ../rules/replay { Side }
+import ../rules/school { Room }
+import ../study
+import ./building
+import ./grounds
+import ./labels { DesignTitle }
+import ./layout
+
+pub view Plan(side: Side) {
+  live replay = study.comparison.side(side)
+  live airflow = @replay.airflow(playback.minute)
+
+  <section class="panel plan side-{side.name}" aria-label="Floor plan of {side.label}">
+    <DesignTitle side={side}/>
+    <svg viewBox="0 0 {layout.width} {layout.height}">
+      <grounds.Grounds/>
+      for room in Room.all {
+        <building.Floor room={room} ppm={@replay.ppm(room, playback.minute)} limits={study.limits}/>
+      }
+      <building.Doors/>
+      <building.Ducts airflow={@airflow}/>
+      <building.Fan size={@replay.design.fan_size} degrees={0.0}/>
+      for room in Room.all {
+        <building.Sign room={room} ppm={@replay.ppm(room, playback.minute)} limits={study.limits}/>
+      }
+    </svg>
+  </section>
+}

@@ -1,0 +1,27 @@
+import test_tabs { css, open_tab }
+
+with test_tabs
+
+test "a room shows its own reading, face and color under each design" {
+  tab = open_tab("/")
+  tab.type("Time of day", "0")
+  expect tab.count(css(".face.fresh")) == 18
+
+  tab.type("Time of day", "85")
+  expect tab.texts(css(".room-english .reading")) == ["1,539 ppm", "1,090 ppm"]
+  expect tab.count(css(".side-a .room-english .face.stale")) == 1
+  expect tab.count(css(".side-b .room-english .face.stuffy")) == 1
+  expect tab.attribute(css(".side-a .floor.room-english"), "fill") == "hsl(12 96% 76%)"
+  expect tab.attribute(css(".side-b .floor.room-english"), "fill") == "hsl(50 96% 79%)"
+}
+
+test "each vent shows what its room is getting" {
+  tab = open_tab("/")
+  tab.type("Time of day", "0")
+  expect tab.texts(css(".side-a .supply"))
+    == [100, 100, 100, 120, 100, 100, 100, 360, 120].map(flow => "{flow} L/s")
+
+  // Design B's schedule is a fifth larger, and its idle sensors ask for a fifth of that.
+  expect tab.texts(css(".side-b .supply"))
+    == [24, 24, 24, 28, 24, 24, 24, 86, 28].map(flow => "{flow} L/s")
+}
