@@ -1,9 +1,9 @@
 // A School Day's Air: one made-up school day, replayed under two ventilation designs.
-import ./playback
-import ./rules/bells
+import widgets/tooltips
 import ./rules/replay { Side }
 import ./views/day_picker { DayPicker }
 import ./views/plan { Plan }
+import ./views/transport { Transport }
 
 view Page() {
   <main>
@@ -14,16 +14,10 @@ view Page() {
       </hgroup>
       <DayPicker/>
     </header>
-    <input
-      type="range"
-      aria-label="Time of day"
-      min="0"
-      max={bells.day_length}
-      value={playback.minute}
-      on.input={playback.go_to(value)}
-    />
+    <Transport/>
     <div class="pair">
       for side in Side.all { <Plan side={side}/> }
     </div>
+    <tooltips.Tooltips/>
   </main>
 }

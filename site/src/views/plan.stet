@@ -21,7 +21,7 @@ pub view Plan(side: Side) {
       }
       <building.Doors/>
       <building.Ducts airflow={@airflow}/>
-      <building.Fan size={@replay.design.fan_size} degrees={0.0}/>
+      <building.Fan size={@replay.design.fan_size} degrees={playback.time * 70.0}/>
       for room in Room.all {
         <building.Sign room={room} ppm={@replay.ppm(room, playback.minute)} limits={study.limits}/>
       }
