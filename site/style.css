@@ -18,6 +18,13 @@ html, body { background: var(--paper); }
 .side-a { --side: #7550c2; }
 .side-b { --side: #147a9e; }
 
+.class-foxes { --class: #d9480f; }
+.class-owls { --class: #6741d9; }
+.class-frogs { --class: #237a38; }
+.class-whales { --class: #1769c4; }
+.class-bees { --class: #a87b00; }
+.class-rabbits { --class: #c2257c; }
+
 .fresh { --air: var(--fresh); }
 .stuffy { --air: var(--stuffy); }
 .stale { --air: var(--stale); }

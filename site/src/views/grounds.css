@@ -4,3 +4,5 @@
 .markings { fill: none; stroke: white; stroke-width: 2; }
 .tree { fill: #6bb26a; }
 .tree .top { fill: #86c67a; }
+.grass.frosty { fill: #e3eff3; }
+.tree.frosty .top { fill: white; }

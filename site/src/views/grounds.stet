@@ -3,10 +3,10 @@ import ./layout { playground }
 
 const trees = [(26.0, 44.0), (24.0, 268.0), (38.0, 362.0), (78.0, 382.0), (664.0, 344.0)]
 
-pub view Grounds() {
+pub view Grounds(is_frosty: Bool) {
   live exit = layout.door(:corridor)
 
-  <rect class="grass" width={layout.width} height={layout.height}/>
+  <rect class="grass" class.frosty={is_frosty} width={layout.width} height={layout.height}/>
   <path class="footpath" d="M {@exit.x} {@exit.y} V 384 H {layout.width}"/>
   <rect
     class="playground"
@@ -24,7 +24,7 @@ pub view Grounds() {
     <path d="M 332 28 h 14 v 14 h -14 z M 346 21 h 14 v 28 h -14 z M 346 35 h 14"/>
   </g>
   for i, (x, y) in trees key i {
-    <g class="tree" transform="translate({x} {y})">
+    <g class="tree" class.frosty={is_frosty} transform="translate({x} {y})">
       <circle cx="-7" cy="4" r="12"/>
       <circle cx="7" cy="5" r="11"/>
       <circle class="top" cy="-5" r="13"/>

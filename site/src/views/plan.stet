@@ -7,6 +7,8 @@ import ./building
 import ./grounds
 import ./labels { DesignTitle }
 import ./layout
+import ./people { People }
+import ./weather { Rain }
 
 pub view Plan(side: Side) {
   live replay = study.comparison.side(side)
@@ -15,7 +17,8 @@ pub view Plan(side: Side) {
   <section class="panel plan side-{side.name}" aria-label="Floor plan of {side.label}">
     <DesignTitle side={side}/>
     <svg viewBox="0 0 {layout.width} {layout.height}">
-      <grounds.Grounds/>
+      <grounds.Grounds is_frosty={study.day.celsius < 0}/>
+      if study.day.is_raining(playback.minute) { <Rain time={playback.time}/> }
       for room in Room.all {
         <building.Floor room={room} ppm={@replay.ppm(room, playback.minute)} limits={study.limits}/>
       }
@@ -25,6 +28,7 @@ pub view Plan(side: Side) {
       for room in Room.all {
         <building.Sign room={room} ppm={@replay.ppm(room, playback.minute)} limits={study.limits}/>
       }
+      <People/>
     </svg>
   </section>
 }

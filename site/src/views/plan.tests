@@ -25,3 +25,25 @@ test "each vent shows what its room is getting" {
   expect tab.texts(css(".side-b .supply"))
     == [24, 24, 24, 28, 24, 24, 24, 86, 28].map(flow => "{flow} L/s")
 }
+
+test "both plans draw every child once, in the same spot" {
+  tab = open_tab("/")
+  for minute in ["10", "87", "240"] {
+    tab.type("Time of day", minute)
+    for (class, children) in [("foxes", 30), ("frogs", 26), ("rabbits", 29)] {
+      dots = tab.attribute(css(".side-a .class-{class} .bodies"), "d") else ""
+      expect dots.bytes.count(byte => byte == 'M') == children
+      expect tab.attribute(css(".side-b .class-{class} .bodies"), "d") == dots
+    }
+  }
+}
+
+test "it rains on both plans from noon, on the wet day alone" {
+  tab = open_tab("/")
+  tab.type("Time of day", "209")
+  expect tab.count(css(".rain")) == 0
+  tab.type("Time of day", "210")
+  expect tab.count(css(".rain")) == 2
+  tab.click("Fine day")
+  expect tab.count(css(".rain")) == 0
+}

@@ -30,6 +30,7 @@ time { font: 800 1.6rem var(--font-heading); font-variant-numeric: tabular-nums;
 
 .sessions .short { background: var(--secondary); }
 .shower { bottom: -3px; height: 4px; background: var(--rain); }
+.shower :global(svg) { position: absolute; bottom: 7px; left: 2px; color: var(--rain); }
 
 input { position: absolute; inset: 0; width: 100%; height: 100%; min-height: 0; margin: 0; appearance: none; background: none; cursor: ew-resize; }
 input::-webkit-slider-runnable-track { height: 100%; background: none; }
@@ -56,4 +57,5 @@ input::-moz-range-thumb { width: 8px; height: 2rem; border: 0; border-radius: 4p
   .news { min-height: 4.8em; font-size: 0.8rem; }
   .sessions span { font-size: 0.6rem; }
   .sessions .short { font-size: 0; }
+  .shower :global(svg) { display: none; }
 }

@@ -76,7 +76,9 @@ view Timeline() {
           class="shower"
           style.left="{percent_of_day(start)}%"
           style.width="{percent_of_day(end - start)}%"
-        ></i>
+        >
+          <Icon name={icons.cloud_rain}/>
+        </i>
       }
     </div>
     <input
