@@ -49,8 +49,16 @@ pub fn Replay.airflow(self, minute: Minute) -> read Airflow {
   @frames[minute].airflow
 }
 
-pub fn Replay.ppm(self, room: Room, minute: Minute) -> Int {
-  mixing.to_ppm(@frames[minute].excess[Int(room)])
+pub fn Replay.excess(self, room: Room, minute: Minute) -> Excess {
+  @frames[minute].excess[Int(room)]
+}
+
+pub fn Replay.ppm(self, room: Room, minute: Minute) -> Int { mixing.to_ppm(@excess(room, minute)) }
+
+// What's left of some part of a room's carbon dioxide, after one minute's fresh air. Every part is
+// diluted alike, which is what lets a reading be traced back to those who breathed it out.
+pub fn Replay.dilute(self, room: Room, part: Excess, minute: Minute) -> Excess {
+  mixing.mix(room, part, @airflow(minute).supply(room), 0)
 }
 
 // A room's ppm at every minute of the day.

@@ -1,0 +1,92 @@
+// The air that one class breathes as it follows its timetable.
+import ./bells { Minute, day_length }
+import ./days { Day }
+import ./limits { Limits }
+import ./mixing { Excess, outdoor_ppm }
+import ./replay { Replay }
+import ./school { Class, Slot }
+import ./spells { Spell, spells }
+
+// The air in one minute. `inherited` is how many of its ppm were left by whatever happened in the
+// room before the class's current stay began.
+pub data Breath { ppm: Int, inherited: Int }
+
+// A stay lasts for as long as the class is doing one thing in one place.
+pub fn stays(day: Day, class: Class) -> List<Spell<Slot>> {
+  spells(List.filled_by(day_length, minute => day.slot_at(class, minute)))
+}
+
+// A minute is judged by the reading at its end, once its own breath has been stirred in.
+pub fn breaths(replay: Replay, class: Class) -> List<Breath> {
+  claim result.size == day_length
+  claim every minute in 0..day_length { result[minute].ppm == air_around(replay, class, minute) }
+
+  var taken = List<Breath>()
+  var left: Excess = 0
+  var last_slot: Slot? = none
+  for minute in 0..day_length {
+    slot = replay.day.slot_at(class, minute)
+    if slot.place is :inside(room) {
+      if last_slot != slot { left = replay.excess(room, minute) }
+      left = replay.dilute(room, left, minute)
+      inherited = mixing.to_ppm(left) - outdoor_ppm
+      taken.push(Breath { ppm: replay.ppm(room, minute + 1), inherited })
+    } else {
+      taken.push(Breath { ppm: outdoor_ppm, inherited: 0 })
+    }
+
+    last_slot = slot
+  }
+
+  taken
+}
+
+spec fn air_around(replay: Replay, class: Class, minute: Minute) -> Int {
+  require minute < day_length
+
+  match replay.day.slot_at(class, minute).place {
+    :inside(room) => replay.ppm(room, minute + 1)
+    :playground | :away => outdoor_ppm
+  }
+}
+
+// Minutes in each kind of air. `inherited` counts the stale ones that wouldn't have been stale if
+// the class had found the room full of outdoor air.
+pub data Tally { fresh: Int, stuffy: Int, stale: Int, inherited: Int }
+
+pub fn tally(taken: [Breath], limits: Limits) -> Tally {
+  claim result.stale == taken.count(breath => breath.ppm >= limits.stale)
+  claim result.fresh + result.stuffy + result.stale == taken.size
+  claim 0 <= result.inherited <= result.stale
+
+  var total = Tally { fresh: 0, stuffy: 0, stale: 0, inherited: 0 }
+  for breath in taken {
+    match limits.judge(breath.ppm) {
+      :fresh => total.fresh += 1
+      :stuffy => total.stuffy += 1
+      :stale => {
+        total.stale += 1
+        if limits.judge(breath.ppm - breath.inherited) != :stale { total.inherited += 1 }
+      }
+    }
+  }
+
+  total
+}
+
+// What every class breathes, in the order of `Class.all`.
+pub type Exposure { by_class: List<List<Breath>> }
+
+pub fn Exposure.new(replay: Replay) -> Exposure {
+  Exposure { by_class: Class.all.map(class => breaths(replay, class)) }
+}
+
+pub fn Exposure.of_class(self, class: Class) -> [Breath] { @by_class[Int(class)] }
+
+// The minutes of stale air that the average child has had. It's rounded, but is only 0 if no child
+// has had any.
+pub fn Exposure.stale_per_child(self, until: Minute, limits: Limits) -> Int {
+  child_minutes =
+    Class.all.sum(class => class.children * tally(@of_class(class)[..until], limits).stale)
+  if child_minutes == 0 { 0 } else { max(1, (child_minutes + school.roll / 2) / school.roll) }
+}
