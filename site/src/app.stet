@@ -2,6 +2,7 @@
 import widgets/tooltips
 import ./rules/replay { Side }
 import ./views/day_picker { DayPicker }
+import ./views/legend { Legend }
 import ./views/plan { Plan }
 import ./views/transport { Transport }
 
@@ -18,6 +19,7 @@ view Page() {
     <div class="pair">
       for side in Side.all { <Plan side={side}/> }
     </div>
+    <Legend/>
     <tooltips.Tooltips/>
   </main>
 }

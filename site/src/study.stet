@@ -1,8 +1,9 @@
 // What's being studied: a day, two designs and the thresholds. Every result follows from these.
 import ./rules/days { Day }
 import ./rules/design { Design }
+import ./rules/exposure { Exposure }
 import ./rules/limits { Limits }
-import ./rules/replay { Comparison }
+import ./rules/replay { Comparison, Side }
 
 pub var day = Day.wet
 pub var limits = Limits {}
@@ -10,4 +11,7 @@ pub var limits = Limits {}
 pub live comparison =
   Comparison(@day, Design { fan_size: 2000 }, Design { fan_size: 2400, has_sensors: true })
 
+pub live exposures = Side.all.map(side => Exposure(@comparison.side(side)))
+
 pub fn choose_day(chosen: Day) { @day = chosen }
+pub fn set_limits(chosen: Limits) { @limits = chosen }

@@ -3,6 +3,8 @@ import ../rules/design { Design }
 import ../rules/replay { Side }
 import ../study
 
+pub fn kilowatt_hours(watt_hours: Int) -> Text { (F64(watt_hours) / 1000.0).to_fixed(1) }
+
 fn describe(design: Design) -> Text {
   var parts: List<Text> = ["{design.fan_size.with_commas()} L/s fan"]
   parts.push(if design.has_sensors { "CO₂ sensors" } else { "steady flow" })

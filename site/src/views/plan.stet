@@ -8,6 +8,7 @@ import ./grounds
 import ./labels { DesignTitle }
 import ./layout
 import ./people { People }
+import ./totals { RunningTotals }
 import ./weather { Rain }
 
 pub view Plan(side: Side) {
@@ -30,5 +31,6 @@ pub view Plan(side: Side) {
       }
       <People/>
     </svg>
+    <RunningTotals side={side}/>
   </section>
 }

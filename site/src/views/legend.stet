@@ -1,0 +1,43 @@
+// What the colors mean, with the slider that moves their thresholds.
+import widgets/range_slider { Range }
+import ../rules/limits { Limits, highest_limit, lowest_limit }
+import ../study
+
+fn current_range() -> Range { Range { low: study.limits.stuffy, high: study.limits.stale } }
+
+pub view Legend() {
+  // The slider needs a var to edit, so these tasks keep one in step with the study.
+  var range = current_range()
+
+  task follow_study {
+    restart on study.limits
+
+    @range = current_range()
+  }
+
+  task follow_slider {
+    restart on @range
+
+    if @range != current_range() {
+      study.set_limits(Limits { stuffy: @range.low, stale: @range.high })
+    }
+  }
+
+  <section class="legend" aria-label="Thresholds">
+    <span class="muted">"Carbon dioxide, in parts per million (ppm)"</span>
+    <ul>
+      <li class="fresh">"Fresh"</li>
+      <li class="stuffy">"Stuffy from {study.limits.stuffy.with_commas()}"</li>
+      <li class="stale">"Stale from {study.limits.stale.with_commas()}"</li>
+    </ul>
+    <range_slider.Slider
+      class="thresholds"
+      min={lowest_limit}
+      max={highest_limit}
+      step={50}
+      low_label="Stuffy threshold"
+      high_label="Stale threshold"
+      value={edit @range}
+    />
+  </section>
+}
