@@ -37,6 +37,7 @@ html, body { background: var(--paper); }
 }
 
 .panel {
+  --background: var(--card);
   padding: 1rem;
   border: 1px solid var(--border);
   border-radius: 16px;

@@ -1,7 +1,10 @@
 // A School Day's Air: one made-up school day, replayed under two ventilation designs.
+import widgets/tabs
 import widgets/tooltips
+import ./focus { Topic }
 import ./rules/replay { Side }
 import ./views/day_picker { DayPicker }
+import ./views/follow { FollowAClass }
 import ./views/legend { Legend }
 import ./views/plan { Plan }
 import ./views/transport { Transport }
@@ -20,6 +23,25 @@ view Page() {
       for side in Side.all { <Plan side={side}/> }
     </div>
     <Legend/>
+    <Topics/>
     <tooltips.Tooltips/>
   </main>
+}
+
+view Topics() {
+  <tabs.Tabs
+    id="topics"
+    class="topics"
+    aria-label="Topics"
+    items={Topic.all}
+    selected={focus.topic}
+    on.select={focus.open(value)}
+  >
+    view label(topic) { {topic.label} }
+  </tabs.Tabs>
+  <tabs.Panel id="topics" class="topic">
+    match focus.topic {
+      :follow => <FollowAClass/>
+    }
+  </tabs.Panel>
 }

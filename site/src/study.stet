@@ -1,9 +1,10 @@
 // What's being studied: a day, two designs and the thresholds. Every result follows from these.
 import ./rules/days { Day }
 import ./rules/design { Design }
-import ./rules/exposure { Exposure }
+import ./rules/exposure { Breath, Exposure }
 import ./rules/limits { Limits }
 import ./rules/replay { Comparison, Side }
+import ./rules/school { Class }
 
 pub var day = Day.wet
 pub var limits = Limits {}
@@ -12,6 +13,8 @@ pub live comparison =
   Comparison(@day, Design { fan_size: 2000 }, Design { fan_size: 2400, has_sensors: true })
 
 pub live exposures = Side.all.map(side => Exposure(@comparison.side(side)))
+
+pub fn breaths(side: Side, class: Class) -> List<Breath> { @exposures[Int(side)].of_class(class) }
 
 pub fn choose_day(chosen: Day) { @day = chosen }
 pub fn set_limits(chosen: Limits) { @limits = chosen }

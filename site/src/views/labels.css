@@ -10,3 +10,12 @@
   color: white;
   font-size: 1rem;
 }
+
+.pill {
+  padding: 0.1em 0.55em;
+  border-radius: 1em;
+  background: color-mix(in srgb, var(--air) 60%, white);
+  color: #26323b;
+  font-variant-numeric: tabular-nums;
+  white-space: nowrap;
+}

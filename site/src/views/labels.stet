@@ -19,3 +19,7 @@ pub view DesignTitle(side: Side) {
     <p class="muted">{describe(study.comparison.side(side).design)}</p>
   </div>
 }
+
+pub view Reading(ppm: Int) {
+  <span class="pill {study.limits.judge(ppm).name}">"{ppm.with_commas()} ppm"</span>
+}

@@ -30,6 +30,7 @@ pub view Legend() {
       <li class="stuffy">"Stuffy from {study.limits.stuffy.with_commas()}"</li>
       <li class="stale">"Stale from {study.limits.stale.with_commas()}"</li>
     </ul>
+    <span class="muted">"Move the thresholds"</span>
     <range_slider.Slider
       class="thresholds"
       min={lowest_limit}

@@ -8,3 +8,4 @@ path { stroke-linecap: round; }
 .tone-1 { stroke: #5d3a26; }
 .tone-2 { stroke: #a86f45; }
 .mascot { font-size: 16px; text-anchor: middle; }
+.spotlight { fill: white; stroke: var(--class); stroke-width: 2.5; }

@@ -1,5 +1,6 @@
 // The children, their teachers and any visitors. A group of people is drawn as a few paths of round
 // dots, since hundreds of separate shapes would be slow to move.
+import ../focus
 import ../playback
 import ../rules/school { Class }
 import ../study
@@ -27,6 +28,9 @@ pub view People() {
   for flock in @flocks {
     <g class="flock class-{flock.class.name}">
       <Figures spots={flock.children}/>
+      if focus.topic == :follow and flock.class == focus.followed {
+        <circle class="spotlight" cx={flock.teacher.x} cy={flock.teacher.y - 1.0} r="13"/>
+      }
       <text class="mascot" x={flock.teacher.x} y={flock.teacher.y + 4.0}>{flock.class.mascot}</text>
     </g>
   }

@@ -11,8 +11,8 @@ test "a room shows its own reading, face and color under each design" {
   expect tab.texts(css(".room-english .reading")) == ["1,539 ppm", "1,090 ppm"]
   expect tab.count(css(".side-a .room-english .face.stale")) == 1
   expect tab.count(css(".side-b .room-english .face.stuffy")) == 1
-  expect tab.attribute(css(".side-a .floor.room-english"), "fill") == "hsl(12 96% 76%)"
-  expect tab.attribute(css(".side-b .floor.room-english"), "fill") == "hsl(50 96% 79%)"
+  expect tab.attribute(css(".plan.side-a .floor.room-english"), "fill") == "hsl(12 96% 76%)"
+  expect tab.attribute(css(".plan.side-b .floor.room-english"), "fill") == "hsl(50 96% 79%)"
 }
 
 test "each vent shows what its room is getting" {
