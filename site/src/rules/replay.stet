@@ -8,10 +8,11 @@ import ./mixing { Excess }
 import ./school { Room, room_count }
 
 // The air in each room as a minute begins, and what the fan does during that minute.
-data Frame { excess: List<Excess>, airflow: Airflow }
+data Frame { excess: List<Excess>, airflow: Airflow } where excess.size == room_count
 
 pub type Replay { pub readonly day: Day, pub readonly design: Design, frames: List<Frame> }
   claim @frames.size == day_length + 1
+  claim every excess in @frames[0].excess { excess == 0 }
   claim every frame in @frames { frame.airflow.delivered <= @design.fan_size }
 
 pub fn Replay.new(day: Day, design: Design) -> Replay {
@@ -20,6 +21,8 @@ pub fn Replay.new(day: Day, design: Design) -> Replay {
   var frames = List<Frame>()
   var excess: List<Excess> = List.filled(room_count, 0)
   for minute in 0..=day_length {
+    invariant every level in (if minute == 0 { excess } else { frames[0].excess }) { level == 0 }
+
     readings = excess.map(level => mixing.to_ppm(level))
     airflow = fan.airflow(design, readings, flushed_rooms(day, design, minute))
     frame = Frame { excess, airflow }

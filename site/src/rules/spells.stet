@@ -3,6 +3,8 @@ pub data Spell<T> { key start: Size, end: Size, value: T }
 
 // Groups a value for each minute into spells.
 pub fn spells<T: Equal + Copy + Owned>(values: [T]) -> List<Spell<T>> {
+  claim result.last()?.end == if values.is_empty() { none } else { values.size }
+
   var found = List<Spell<T>>()
   var start: Size = 0
   for end in 1..=values.size {

@@ -1,0 +1,76 @@
+// Traces a reading back to the events behind it.
+import ./bells { Minute }
+import ./days { Crowd }
+import ./fan
+import ./mixing { outdoor_ppm }
+import ./replay { Replay }
+import ./school { Room }
+import ./spells { spells }
+
+// A stretch in which one crowd, or nobody, was in the room. `ppm` is its part of the reading.
+pub data Event { key start: Minute, end: Minute, crowd: Crowd, ppm: Int }
+
+// Everything that has happened in a room before `minute`, in order.
+pub fn events_behind(replay: Replay, room: Room, minute: Minute) -> List<Event> {
+  claim outdoor_ppm + result.sum(event => event.ppm) == replay.ppm(room, minute)
+
+  crowds = spells(List.filled_by(minute, earlier => replay.day.crowd(room, earlier)))
+  var events = List<Event>(), explained = outdoor_ppm
+  for at, spell in crowds {
+    invariant explained == outdoor_ppm + events.sum(event => event.ppm)
+    invariant if at > 0 and crowds[at - 1].end == minute { explained == replay.ppm(room, minute) }
+
+    reading = readings_if_emptied(replay, room, spell.end)[minute]
+    events.push(Event {
+      start: spell.start,
+      end: spell.end,
+      crowd: spell.value,
+      ppm: reading - explained,
+    })
+
+    explained = reading
+  }
+
+  events
+}
+
+// What the room would read all day, with the same airflow, if nobody breathed in it after
+// `emptied`.
+pub fn readings_if_emptied(replay: Replay, room: Room, emptied: Minute) -> List<Int> {
+  claim result.size == bells.day_length + 1 and result[emptied] == replay.ppm(room, emptied)
+
+  var readings = List.filled_by(emptied + 1, minute => replay.ppm(room, minute))
+  var left = replay.excess(room, emptied)
+  for minute in emptied..bells.day_length {
+    left = replay.dilute(room, left, minute)
+    readings.push(mixing.to_ppm(left))
+  }
+
+  readings
+}
+
+// What the fan did for a room during an event. Sensors can be held back by the fan, once it's at
+// its quiet speed, or else by the room's own share, once they're asking for all that they can.
+pub data Service {
+  average_supply: F64 = 0.0,
+  flushed_minutes: Int = 0,
+  fan_limited_minutes: Int = 0,
+  share_limited_minutes: Int = 0,
+}
+
+pub fn service(replay: Replay, room: Room, event: Event) -> Service {
+  var given = Service {}, supplied = 0
+  for minute in event.start..event.end {
+    airflow = replay.airflow(minute)
+    supplied += airflow.supply(room)
+    if replay.flushed_rooms(minute).has(room) {
+      given.flushed_minutes += 1
+    } else if replay.design.has_sensors and airflow.delivered == fan.quiet_flow(replay.design) {
+      given.fan_limited_minutes += 1
+    } else if replay.design.has_sensors and replay.ppm(room, minute) >= fan.sensor_full.ppm {
+      given.share_limited_minutes += 1
+    }
+  }
+
+  Service { ..given, average_supply: F64(supplied) / F64(event.end - event.start) }
+}
