@@ -4,6 +4,7 @@ import widgets/tooltips
 import ./focus { Topic }
 import ./rules/replay { Side }
 import ./views/day_picker { DayPicker }
+import ./views/explanation { Explanation }
 import ./views/follow { FollowAClass }
 import ./views/legend { Legend }
 import ./views/plan { Plan }
@@ -24,6 +25,7 @@ view Page() {
     </div>
     <Legend/>
     <Topics/>
+    if focus.selected is some(selection) { <Explanation selection={selection}/> }
     <tooltips.Tooltips/>
   </main>
 }

@@ -17,3 +17,6 @@ text { fill: #26323b; font-variant-numeric: tabular-nums; }
 
 .fan circle { fill: var(--side); }
 .fan path { fill: white; }
+
+/* A click on any of these goes through to the room beneath. */
+.sign, .ducts, .supply, .door { pointer-events: none; }

@@ -4,6 +4,7 @@ path { vector-effect: non-scaling-stroke; }
 .band { fill: color-mix(in srgb, var(--air) 75%, white); }
 .curve { fill: none; stroke: var(--foreground); stroke-width: 1.25; stroke-linejoin: round; }
 .threshold { stroke: var(--stale-text); stroke-width: 1; stroke-dasharray: 4 4; opacity: 0.7; }
+.limit { position: absolute; color: var(--stale-text); font-size: 0.72rem; }
 
 .future {
   position: absolute;

@@ -47,6 +47,12 @@ pub view Bands(readings: [Int]) {
   <path class="band fresh" d={area(readings.map(ppm => min(ppm, study.limits.stuffy)))}/>
 }
 
+pub view StaleLabel(top: Int) {
+  <small class="limit" style.bottom="{percent_up(study.limits.stale, top)}%">
+    "Stale from {study.limits.stale.with_commas()} ppm"
+  </small>
+}
+
 // A veil over the part of the day that hasn't been played.
 pub view Future() {
   <div class="future" style.left="{percent_of_day(playback.minute)}%"></div>

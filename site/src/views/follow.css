@@ -15,7 +15,6 @@ p { margin: 0; }
 .some-stale { color: var(--stale-text); }
 
 .plot { position: relative; height: 11rem; margin-top: 0.5rem; }
-.limit { position: absolute; color: var(--stale-text); font-size: 0.72rem; }
 .rider { position: absolute; translate: -50% 50%; font-size: 1.35rem; line-height: 1; pointer-events: none; }
 
 .route { position: relative; height: 1.3rem; margin: 3px 0; }

@@ -101,7 +101,7 @@ view Journey(side: Side, top: Int) {
       <chart.Bands readings={@breathed}/>
       <path class="inherited" d={chart.area(inherited_readings(side), base: outdoor_ppm)}/>
     </Chart>
-    <small class="limit" style.bottom="{chart.percent_up(study.limits.stale, top)}%">"Stale"</small>
+    <chart.StaleLabel top={top}/>
     <chart.Future/>
     <span
       class="rider"

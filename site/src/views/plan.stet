@@ -1,4 +1,5 @@
 // One design's floor plan, at the moment that's on show.
+import ../focus { Selection }
 import ../playback
 import ../rules/replay { Side }
 import ../rules/school { Room }
@@ -21,7 +22,13 @@ pub view Plan(side: Side) {
       <grounds.Grounds is_frosty={study.day.celsius < 0}/>
       if study.day.is_raining(playback.minute) { <Rain time={playback.time}/> }
       for room in Room.all {
-        <building.Floor room={room} ppm={@replay.ppm(room, playback.minute)} limits={study.limits}/>
+        <Selectable side={side} room={room}>
+          <building.Floor
+            room={room}
+            ppm={@replay.ppm(room, playback.minute)}
+            limits={study.limits}
+          />
+        </Selectable>
       }
       <building.Doors/>
       <building.Ducts airflow={@airflow}/>
@@ -33,4 +40,21 @@ pub view Plan(side: Side) {
     </svg>
     <RunningTotals side={side}/>
   </section>
+}
+
+view Selectable(side: Side, room: Room, children: view()) {
+  fn explain() {
+    focus.select(Selection { side, room, minute: playback.minute })
+  }
+
+  <g
+    role="button"
+    tabindex="0"
+    aria-label="Explain {room.label} under {side.label}"
+    on.click={explain()}
+    on.keydown.enter.prevent={explain()}
+    on.keydown.space.prevent={explain()}
+  >
+    children()
+  </g>
 }

@@ -1,0 +1,38 @@
+// The sentences that describe one event behind a reading.
+import ../rules/causes { Event, Service }
+import ../rules/days { Crowd }
+import ../rules/school { Class }
+
+fn list_in_words(items: [Text]) -> Text {
+  last = items.last() else return ""
+  if items.size == 1 { last } else { "{items[..items.size - 1].join(", ")} and {last}" }
+}
+
+pub fn title(crowd: Crowd) -> Text {
+  first = crowd.groups.first() else return "Empty"
+  var names: List<Text> = crowd.groups.map(group => group.class.label)
+  if names.size == Class.all.size { names = ["the whole school"] }
+  if crowd.visitors > 0 { names.push("{crowd.visitors} parents") }
+  reason = if first.activity == :wet_play { ", kept in by the rain" } else { "" }
+  "{first.activity.label}: {list_in_words(names)}{reason}"
+}
+
+pub fn detail(event: Event, given: Service) -> Text {
+  people = event.crowd.people()
+  each = (given.average_supply / F64(people)).to_fixed(1)
+  var words =
+    "{people} people for {event.end - event.start} min, with {each} L/s of fresh air each."
+  if given.fan_limited_minutes > 0 {
+    words += " The fan was at its quiet limit for {given.fan_limited_minutes} min."
+  }
+
+  if given.share_limited_minutes > 0 {
+    words += " The room had all that its share allows for {given.share_limited_minutes} min."
+  }
+
+  words + flush_note(given)
+}
+
+pub fn flush_note(given: Service) -> Text {
+  if given.flushed_minutes > 0 { " Flushed for {given.flushed_minutes} min." } else { "" }
+}

@@ -1,0 +1,52 @@
+import test_tabs { css, open_tab, wait }
+
+with test_tabs
+
+test "selecting a room lists the events behind its reading, latest first" {
+  tab = open_tab("/")
+  tab.type("Time of day", "145")
+  tab.click("Explain English under Design A")
+  expect tab.texts(css("dialog h2")) == ["English at 10:55"]
+  expect tab.texts(css(".cause b")) == ["Lesson: Frogs", "Lesson: Foxes", "Already in outdoor air"]
+  expect tab.texts(css(".cause .part")) == ["+975", "+114", "420"]
+  expect tab.texts(css("dialog .side-a .pill")) == ["1,509 ppm"]
+  expect tab.texts(css(".gap")) == ["Empty for 5 min, going from 1,539 to 1,345 ppm."]
+  expect tab.is_visible("From 10:00: 27 people for 55 min, with 3.7 L/s of fresh air each.")
+  expect (tab.attribute(css("path.layer-0"), "d") else "").contains(" 145,1509 ")
+  expect (tab.attribute(css("path.layer-1"), "d") else "").contains(" 145,534 ")
+}
+
+test "the same moment can be seen under the other design" {
+  tab = open_tab("/")
+  tab.type("Time of day", "85")
+  tab.press_in("Explain English under Design B", "enter")
+  expect tab.texts(css(".cause .part")) == ["+670", "420"]
+  tab.click(css("dialog .side-a"))
+  expect tab.texts(css(".cause .part")) == ["+1,119", "420"]
+}
+
+test "the rain and the parents are named" {
+  tab = open_tab("/")
+  tab.click("Explain Math under Design A")
+  expect tab.texts(css(".cause b"))[0] == "Wet play: Owls, kept in by the rain"
+
+  tab.click("Close")
+  tab.click("Concert")
+  tab.type("Time of day", "360")
+  tab.click("Explain Hall under Design A")
+  expect tab.texts(css(".cause b"))[..3] == [
+    "Singing: the whole school and 120 parents",
+    "Singing: the whole school",
+    "Lunch: Whales, Bees and Rabbits",
+  ]
+}
+
+test "selecting pauses the day, and an unused room has only outdoor air to show" {
+  tab = open_tab("/")
+  tab.click("From the start")
+  tab.click("Explain Library under Design A")
+  wait(2s)
+  expect tab.texts(css(".cause .part")) == ["420"]
+  tab.press("escape")
+  expect tab.count(css("dialog")) == 0 and tab.texts(css("time")) == ["08:30"]
+}
