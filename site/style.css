@@ -37,12 +37,13 @@ html, body { background: var(--paper); }
 }
 
 .panel {
-  --background: var(--card);
   padding: 1rem;
   border: 1px solid var(--border);
   border-radius: 16px;
   background: var(--card);
 }
+
+.panel tr, .panel th { --row-background: var(--card); }
 
 .choices { display: flex; flex-wrap: wrap; gap: 0.375rem; }
 .choices button { border-radius: 2rem; }

@@ -8,6 +8,7 @@ import ./views/explanation { Explanation }
 import ./views/follow { FollowAClass }
 import ./views/legend { Legend }
 import ./views/plan { Plan }
+import ./views/rooms { RoomPeaks }
 import ./views/transport { Transport }
 
 view Page() {
@@ -44,6 +45,7 @@ view Topics() {
   <tabs.Panel id="topics" class="topic">
     match focus.topic {
       :follow => <FollowAClass/>
+      :peaks => <RoomPeaks/>
     }
   </tabs.Panel>
 }

@@ -6,6 +6,7 @@ import ./rules/school { Class, Room }
 
 pub table Topic | label: Str {
   follow        | "Follow a class"
+  peaks         | "Find the peaks"
 }
 
 // A reading that someone has asked to have explained.

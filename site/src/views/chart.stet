@@ -2,6 +2,7 @@
 import ../playback
 import ../rules/bells { clock_text, day_length }
 import ../rules/mixing { outdoor_ppm }
+import ../rules/school { Room }
 import ../study
 import ./scale { percent_of_day }
 
@@ -12,6 +13,11 @@ const bottom = outdoor_ppm - 60
 pub fn top_for(readings: [Int]) -> Int {
   highest = max(readings.max() else 0, study.limits.stale)
   highest + (highest - bottom) / 5
+}
+
+// A room has the same scale under both designs.
+pub fn top_for_room(room: Room) -> Int {
+  top_for(study.comparison.side(:a).readings(room) + study.comparison.side(:b).readings(room))
 }
 
 pub fn percent_up(ppm: Int, top: Int) -> F64 { F64((ppm - bottom) * 100) / F64(top - bottom) }

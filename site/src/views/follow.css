@@ -11,7 +11,7 @@ p { margin: 0; }
 
 .count { display: flex; align-items: center; gap: 0.75rem; margin-top: 0.6rem; font-variant-numeric: tabular-nums; }
 .count strong { flex: none; font: 800 clamp(1.5rem, 3vw, 2.25rem) var(--font-heading); }
-.count .muted { font-size: 0.85rem; }
+.whole-day { margin-top: 0.4rem; font-size: 0.875rem; }
 .some-stale { color: var(--stale-text); }
 
 .plot { position: relative; height: 11rem; margin-top: 0.5rem; }
@@ -33,5 +33,5 @@ p { margin: 0; }
 @media (max-width: 1100px) {
   .summary { display: block; }
   .small-plan { display: none; }
-  .count { min-height: 5.5rem; }
+  .count { min-height: 3.2rem; }
 }

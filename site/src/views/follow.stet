@@ -1,9 +1,10 @@
 // One class's day under each design: the air it breathes, and how much of that it inherits.
-import ../focus
+import ../focus { Selection }
 import ../playback
 import ../rules/bells { clock_text }
 import ../rules/exposure { stays, tally }
 import ../rules/mixing { outdoor_ppm }
+import ../rules/peaks { peaks }
 import ../rules/replay { Side }
 import ../rules/school { Class, Room }
 import ../study
@@ -12,6 +13,7 @@ import ./chart { Chart }
 import ./labels { DesignTitle }
 import ./layout
 import ./movement
+import ./peak_marker { PeakMarker }
 import ./scale { percent_of_day }
 import ./timetable { Timetable }
 
@@ -37,7 +39,9 @@ pub view FollowAClass() {
         </button>
       }
     </div>
-    <p class="key muted">"Inherited: breathed out before this lesson began"</p>
+    <p class="key muted">
+      "Inherited: breathed out before the lesson began. Select a dot to explain a peak."
+    </p>
   </div>
   <div class="pair">
     for side in Side.all {
@@ -47,6 +51,7 @@ pub view FollowAClass() {
           <SmallPlan side={side}/>
         </div>
         <Journey side={side} top={@top}/>
+        <WholeDay side={side}/>
       </section>
     }
   </div>
@@ -56,21 +61,23 @@ pub view FollowAClass() {
 view Count(side: Side) {
   live breaths = study.breaths(side, focus.followed)
   live so_far = tally(@breaths[..playback.minute], study.limits)
-  live all_day = tally(@breaths, study.limits)
 
   <div class="count">
     <strong class.some-stale={@so_far.stale > 0}>"{@so_far.stale} min"</strong>
-    <div>
-      <p>
-        "in stale air by {clock_text(playback.minute)}"
-        if @so_far.stale > 0 { ", " <b>"{@so_far.inherited} of them inherited"</b> }
-      </p>
-      <p class="muted">
-        "Whole day: {@all_day.stale} stale ({@all_day.inherited} inherited), "
-        "{@all_day.stuffy} stuffy, {@all_day.fresh} fresh"
-      </p>
-    </div>
+    <p>
+      "in stale air by {clock_text(playback.minute)}"
+      if @so_far.stale > 0 { ", " <b>"{@so_far.inherited} of them inherited"</b> }
+    </p>
   </div>
+}
+
+view WholeDay(side: Side) {
+  live minutes = tally(study.breaths(side, focus.followed), study.limits)
+
+  <p class="whole-day muted">
+    "Over the whole day: {@minutes.stale} min stale ({@minutes.inherited} inherited), "
+    "{@minutes.stuffy} min stuffy and {@minutes.fresh} min fresh."
+  </p>
 }
 
 // This keeps the class in sight once the large plans have scrolled away.
@@ -91,6 +98,8 @@ view SmallPlan(side: Side) {
 
 view Journey(side: Side, top: Int) {
   live breathed = readings(side)
+  live minutes = peaks(@breathed)
+  live highest = @minutes.max_by(minute => @breathed[minute])
 
   <div class="plot">
     <Chart
@@ -103,6 +112,15 @@ view Journey(side: Side, top: Int) {
     </Chart>
     <chart.StaleLabel top={top}/>
     <chart.Future/>
+    for minute in @minutes {
+      // A peak is the reading at the end of a minute, by when the class may be moving on.
+      :inside(room) = study.day.slot_at(focus.followed, minute - 1).place else continue
+      <PeakMarker
+        peak={Selection { side, room, minute }}
+        top={top}
+        is_highest={@highest == minute}
+      />
+    }
     <span
       class="rider"
       aria-hidden="true"

@@ -38,7 +38,7 @@ test "the chart draws the chosen class's air, and the part that it inherited" {
   // The Frogs follow the Foxes into English, and 114 ppm of the Foxes' breath outlasts the lesson.
   tab.click("Frogs")
   expect (tab.attribute(css(".side-a .inherited"), "d") else "").contains(" 145,534 ")
-  expect tab.has_text(css(".side-a .count"), "Whole day: 22 stale (22 inherited),")
+  expect tab.has_text(css(".side-a .whole-day"), "day: 22 min stale (22 inherited),")
 }
 
 test "both charts have the same scale" {

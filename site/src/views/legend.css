@@ -3,4 +3,4 @@
 ul { flex: 1 1 auto; margin: 0; padding: 0; list-style: none; }
 li { display: flex; align-items: center; gap: 0.35rem; margin: 0; }
 li::before { content: ""; width: 0.9rem; height: 0.9rem; border-radius: 4px; background: var(--air); }
-.thresholds { flex: 0 1 18rem; }
+.thresholds { flex: 0 1 15rem; }

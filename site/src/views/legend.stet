@@ -24,7 +24,9 @@ pub view Legend() {
   }
 
   <section class="legend" aria-label="Thresholds">
-    <span class="muted">"Carbon dioxide, in parts per million (ppm)"</span>
+    <span class="muted">
+      "Select a room to explain its carbon dioxide, in parts per million (ppm)."
+    </span>
     <ul>
       <li class="fresh">"Fresh"</li>
       <li class="stuffy">"Stuffy from {study.limits.stuffy.with_commas()}"</li>

@@ -1,0 +1,27 @@
+.peak {
+  position: absolute;
+  display: grid;
+  place-items: center;
+  width: 1.125rem;
+  height: 1.125rem;
+  min-width: 0;
+  min-height: 0;
+  padding: 0;
+  border-radius: 50%;
+  background: none;
+  translate: -50% 50%;
+  cursor: pointer;
+}
+
+.peak::before {
+  content: "";
+  width: 0.7rem;
+  height: 0.7rem;
+  border: 1.5px solid var(--foreground);
+  border-radius: 50%;
+  background: var(--air);
+  transition: scale 0.1s;
+}
+
+.peak:hover::before { scale: 1.5; }
+span { position: absolute; bottom: 90%; padding: 0 2px; border-radius: 3px; background: var(--card); font-size: 0.72rem; font-weight: 700; line-height: 1.1; }
