@@ -4,6 +4,7 @@ import widgets/tooltips
 import ./focus { Topic }
 import ./rules/replay { Side }
 import ./views/day_picker { DayPicker }
+import ./views/designer { Designer }
 import ./views/explanation { Explanation }
 import ./views/follow { FollowAClass }
 import ./views/legend { Legend }
@@ -46,6 +47,11 @@ view Topics() {
     match focus.topic {
       :follow => <FollowAClass/>
       :peaks => <RoomPeaks/>
+      :designs => {
+        <div class="pair">
+          for side in Side.all { <Designer side={side}/> }
+        </div>
+      }
     }
   </tabs.Panel>
 }

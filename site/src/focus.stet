@@ -7,6 +7,7 @@ import ./rules/school { Class, Room }
 pub table Topic | label: Str {
   follow        | "Follow a class"
   peaks         | "Find the peaks"
+  designs       | "Change the designs"
 }
 
 // A reading that someone has asked to have explained.

@@ -20,3 +20,9 @@ pub data Design {
 }
 
 pub fn Design.share(self, room: Room) -> Share { @shares[Int(room)] }
+
+pub fn Design.with_share(self, room: Room, share: Share) -> Design {
+  var changed = self
+  changed.shares[Int(room)] = share
+  changed
+}

@@ -1,0 +1,22 @@
+.designer { --ring: var(--side); --primary: var(--side); }
+
+.setting {
+  display: grid;
+  grid-template-columns: 4.25rem minmax(0, 1fr) 4.6rem minmax(0, 0.8fr);
+  align-items: center;
+  gap: 0.6rem;
+  min-height: 1.75rem;
+}
+
+.fan-size { grid-template-columns: 4.25rem minmax(0, 1fr) 4.6rem; margin-top: 0.6rem; }
+.headings { border-top: 1px solid var(--border); font-size: 0.75rem; white-space: nowrap; }
+.flow-rate { font-variant-numeric: tabular-nums; text-align: end; white-space: nowrap; }
+input[type="range"] { width: 100%; min-width: 0; min-height: 1.5rem; margin: 0; }
+
+.switches { display: flex; flex-wrap: wrap; gap: 0.4rem 1.25rem; margin: 0.5rem 0 0.75rem; }
+
+svg { width: 100%; height: 0.9rem; border-radius: 4px; shape-rendering: crispEdges; }
+rect { fill: var(--air); }
+
+footer { display: flex; flex-wrap: wrap; align-items: center; gap: 0.4rem; margin-top: 0.5rem; }
+footer p { flex: 1 1 16rem; margin: 0; font-size: 0.875rem; }

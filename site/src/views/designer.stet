@@ -1,0 +1,116 @@
+// The controls for one design.
+import ../rules/bells { day_length }
+import ../rules/design { Design, largest_fan, smallest_fan, widest_share }
+import ../rules/fan
+import ../rules/replay { Side }
+import ../rules/school { Room }
+import ../rules/spells { spells }
+import ../study
+import ./labels { DesignTitle }
+
+pub view Designer(side: Side) {
+  live current = study.design_of(side)
+  live schedule = fan.schedule(@current)
+
+  fn redesign(changed: Design) { study.set_design(side, changed) }
+
+  <section class="panel designer side-{side.name}" aria-label="Settings of {side.label}">
+    <DesignTitle side={side}/>
+    <div class="setting fan-size">
+      <b>"Fan size"</b>
+      <input
+        type="range"
+        aria-label="Fan size in {side.label}"
+        min={smallest_fan}
+        max={largest_fan}
+        step="100"
+        value={@current.fan_size}
+        on.input={redesign(Design { ..@current, fan_size: value })}
+      />
+      <b class="flow-rate">"{@current.fan_size.with_commas()} L/s"</b>
+    </div>
+    <div class="switches">
+      <Switch
+        side={side}
+        name="Flush between lessons"
+        hint="Run the fan flat out at each changeover, for the rooms that were just used"
+        is_on={@current.has_flush}
+        on.flip={redesign(Design { ..@current, has_flush: value })}
+      />
+      <Switch
+        side={side}
+        name="CO₂ sensors"
+        hint="Give stuffy rooms more air than their share, and fresh rooms less"
+        is_on={@current.has_sensors}
+        on.flip={redesign(Design { ..@current, has_sensors: value })}
+      />
+      <Switch
+        side={side}
+        name="Heat recovery"
+        hint="Warm the fresh air with the stale air, which makes the fan work harder"
+        is_on={@current.has_heat_recovery}
+        on.flip={redesign(Design { ..@current, has_heat_recovery: value })}
+      />
+    </div>
+    <div class="setting headings muted">
+      <span>"Room"</span>
+      <span>"Its share"</span>
+      <span class="flow-rate">"Schedule"</span>
+      <span>"Its air, all day"</span>
+    </div>
+    for room in Room.all {
+      <div class="setting damper room-{room.name}">
+        <span>{room.label}</span>
+        <input
+          type="range"
+          aria-label="Share for {room.label} in {side.label}"
+          aria-valuetext="{@schedule[Int(room)]} liters a second"
+          min="0"
+          max={widest_share}
+          value={@current.share(room)}
+          on.input={redesign(@current.with_share(room, value))}
+        />
+        <span class="flow-rate">"{@schedule[Int(room)].with_commas()} L/s"</span>
+        <DayStrip side={side} room={room}/>
+      </div>
+    }
+    <footer>
+      <p class="muted">
+        if @schedule.sum() == 0 {
+          "Every room is shut off, so the fan delivers nothing."
+        } else {
+          "The rooms share {@schedule.sum().with_commas()} L/s, the fan’s quiet speed."
+        }
+      </p>
+    </footer>
+  </section>
+}
+
+view Switch(side: Side, name: Str, hint: Str, is_on: Bool, on.flip: Bool) {
+  <label data-tip={hint}>
+    <input
+      type="checkbox"
+      role="switch"
+      aria-label="{name} in {side.label}"
+      checked={is_on}
+      on.change={on.flip(checked)}
+    />
+    {name}
+  </label>
+}
+
+view DayStrip(side: Side, room: Room) {
+  live qualities =
+    study.comparison.side(side).readings(room)[1..].map(ppm => study.limits.judge(ppm))
+
+  <svg
+    viewBox="0 0 {day_length} 1"
+    preserveAspectRatio="none"
+    role="img"
+    aria-label="{room.label} is stale for {@qualities.count(quality => quality == :stale)} min"
+  >
+    for spell in spells(@qualities) {
+      <rect class="{spell.value.name}" x={spell.start} width={spell.end - spell.start} height="1"/>
+    }
+  </svg>
+}

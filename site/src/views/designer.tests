@@ -1,0 +1,76 @@
+// The whole-day figures here came from a separate floating-point version of the model.
+import test_tabs { BrowserTab, css, open_tab, wait }
+
+with test_tabs
+
+fn open_at_end_of_day() -> BrowserTab {
+  tab = open_tab("/")
+  tab.click("Change the designs")
+  tab.type("Time of day", "420")
+  tab
+}
+
+fn totals_of_a(tab: BrowserTab) -> List<Text> { tab.texts(css(".side-a .totals dd"))[..3] }
+
+test "a bigger fan clears the air, costs more, and leaves the other design alone" {
+  tab = open_at_end_of_day()
+  other = tab.texts(css(".side-b"))
+  tab.type("Fan size in Design A", "3000")
+  expect totals_of_a(tab) == ["4 min a child", "13.1 kWh", "181.4 kWh"]
+  expect tab.is_visible("The rooms share 1,800 L/s, the fan’s quiet speed.")
+  expect tab.texts(css(".side-b")) == other
+}
+
+test "giving one room more takes it from the others" {
+  tab = open_at_end_of_day()
+  expect tab.count(css(".side-a .damper.room-music .stale")) > 0
+  tab.type("Share for Music in Design A", "40")
+  flows = [80, 80, 80, 96, 80, 320, 80, 288, 96].map(flow => "{flow} L/s")
+  expect tab.texts(css(".side-a .damper .flow-rate")) == flows
+  expect tab.texts(css(".side-a .supply")) == flows
+  expect tab.count(css(".side-a .damper.room-music .stale")) == 0
+  expect totals_of_a(tab) == ["103 min a child", "8.7 kWh", "121.0 kWh"]
+}
+
+test "each switch has its own effect, and switching it back undoes that" {
+  tab = open_at_end_of_day()
+  for (name, [stale, fan_energy, heat]) in [
+    ("Flush between lessons", ["64 min a child", "10.3 kWh", "127.7 kWh"]),
+    ("CO₂ sensors", ["0 min a child", "7.8 kWh", "110.9 kWh"]),
+    ("Heat recovery", ["84 min a child", "11.4 kWh", "30.2 kWh"]),
+  ] {
+    tab.click("{name} in Design A")
+    expect totals_of_a(tab) == [stale, fan_energy, heat]
+    tab.click("{name} in Design A")
+    expect totals_of_a(tab) == ["84 min a child", "8.7 kWh", "121.0 kWh"]
+  }
+}
+
+test "a flush shows on the plan, and among the events behind a reading" {
+  tab = open_at_end_of_day()
+  tab.click("Flush between lessons in Design B")
+  tab.type("Time of day", "87")
+  expect tab.texts(css(".flushing dd")) == ["2,400 L/s"]
+  tab.click("Next bell")
+  expect tab.count(css(".flushing")) == 0
+  tab.click("Explain English under Design B")
+  expect tab.has_text(css(".gap"), "Flushed for 5 min.")
+}
+
+test "a change that's made in mid-play applies to the whole day" {
+  tab = open_at_end_of_day()
+  tab.set_frame_rate(4)
+  tab.type("Time of day", "414")
+  tab.click("Play")
+  wait(1s)
+  tab.type("Fan size in Design A", "3000")
+  wait(2s)
+  expect totals_of_a(tab) == ["4 min a child", "13.1 kWh", "181.4 kWh"]
+}
+
+test "shutting off every room stops the fan" {
+  tab = open_at_end_of_day()
+  for room in Room.all { tab.type("Share for {room.label} in Design A", "0") }
+  expect tab.is_visible("Every room is shut off, so the fan delivers nothing.")
+  expect totals_of_a(tab)[1..] == ["0.0 kWh", "0.0 kWh"]
+}
