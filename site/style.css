@@ -5,7 +5,7 @@
 :root {
   --radius: 12px;
   --font-heading: ui-rounded, "Arial Rounded MT Bold", "Nunito", var(--font-sans);
-  --paper: light-dark(#fbf7ee, #191a1c);
+  --paper: light-dark(#fbf7ee, #100e0c);
   --fresh: #5cc4a0;
   --stuffy: #f5c043;
   --stale: #e8604c;

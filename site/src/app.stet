@@ -3,6 +3,7 @@ import widgets/tabs
 import widgets/tooltips
 import ./focus { Topic }
 import ./rules/replay { Side }
+import ./views/all_days { AllDays }
 import ./views/day_picker { DayPicker }
 import ./views/designer { Designer }
 import ./views/explanation { Explanation }
@@ -10,6 +11,7 @@ import ./views/follow { FollowAClass }
 import ./views/legend { Legend }
 import ./views/plan { Plan }
 import ./views/rooms { RoomPeaks }
+import ./views/scoreboard { Scoreboard }
 import ./views/transport { Transport }
 
 view Page() {
@@ -48,9 +50,14 @@ view Topics() {
       :follow => <FollowAClass/>
       :peaks => <RoomPeaks/>
       :designs => {
+        <Scoreboard/>
         <div class="pair">
           for side in Side.all { <Designer side={side}/> }
         </div>
+      }
+      :days => {
+        <Scoreboard/>
+        <AllDays/>
       }
     }
   </tabs.Panel>

@@ -8,6 +8,7 @@ pub table Topic | label: Str {
   follow        | "Follow a class"
   peaks         | "Find the peaks"
   designs       | "Change the designs"
+  days          | "Compare all days"
 }
 
 // A reading that someone has asked to have explained.

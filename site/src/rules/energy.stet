@@ -25,6 +25,8 @@ fn heat_watts(design: Design, flow: Int, outdoor_celsius: Int) -> Int {
 
 pub data Energy { fan_watt_hours: Int, heat_watt_hours: Int }
 
+pub fn tenths_of_kwh(watt_hours: Int) -> Int { (watt_hours + 50) / 100 }
+
 pub fn used_until(replay: Replay, until: Minute) -> Energy {
   var fan = 0, heat = 0
   for minute in 0..until {

@@ -1,9 +1,17 @@
 // Small pieces of wording that several views share.
 import ../rules/design { Design }
+import ../rules/energy
+import ../rules/outcome { Measure }
 import ../rules/replay { Side }
 import ../study
 
-pub fn kilowatt_hours(watt_hours: Int) -> Text { (F64(watt_hours) / 1000.0).to_fixed(1) }
+fn tenths_text(tenths: Int) -> Text { "{tenths / 10}.{tenths % 10}" }
+
+pub fn kilowatt_hours(watt_hours: Int) -> Text { tenths_text(energy.tenths_of_kwh(watt_hours)) }
+
+pub fn amount_text(measure: Measure, amount: Int) -> Text {
+  if measure == :stale { "{amount} min" } else { "{tenths_text(amount)} kWh" }
+}
 
 fn describe(design: Design) -> Text {
   var parts: List<Text> = ["{design.fan_size.with_commas()} L/s fan"]

@@ -1,0 +1,73 @@
+// Both designs on every day, since one that suits an ordinary day may not cope with a concert.
+import fields
+import extra/data_table
+import ../rules/days { Day }
+import ../rules/outcome { Measure, outcome }
+import ../rules/replay { Comparison }
+import ../study
+import ./labels { amount_text }
+
+data Line { day: Day, stale_a: Int, stale_b: Int, fan_a: Int, fan_b: Int, heat_a: Int, heat_b: Int }
+
+Line is fields.Fields
+
+fn line_for(day: Day) -> Line {
+  comparison = Comparison(day, study.design_of(:a), study.design_of(:b))
+  a = outcome(comparison.side(:a), study.limits)
+  b = outcome(comparison.side(:b), study.limits)
+  Line {
+    day,
+    stale_a: a.amount(:stale),
+    stale_b: b.amount(:stale),
+    fan_a: a.amount(:fan),
+    fan_b: b.amount(:fan),
+    heat_a: a.amount(:heat),
+    heat_b: b.amount(:heat),
+  }
+}
+
+pub view AllDays() {
+  live columns = [
+    data_table.column("day", "Day", sortable: false),
+    data_table.column("stale_a", "A: stale air a child"),
+    data_table.column("stale_b", "B: stale air a child"),
+    data_table.column("fan_a", "A: fan energy"),
+    data_table.column("fan_b", "B: fan energy"),
+    data_table.column("heat_a", "A: heat lost"),
+    data_table.column("heat_b", "B: heat lost"),
+  ]
+  live lines = Day.all.map(day => line_for(day))
+  live table = data_table.table(@lines, line => line.day.name, @columns)
+
+  <section class="panel all-days">
+    <data_table.Table table={@table} label="Both designs on every day">
+      view cell(line, field) {
+        match field {
+          "stale_a" => <Amount measure={:stale} own={line.stale_a} other={line.stale_b}/>
+          "stale_b" => <Amount measure={:stale} own={line.stale_b} other={line.stale_a}/>
+          "fan_a" => <Amount measure={:fan} own={line.fan_a} other={line.fan_b}/>
+          "fan_b" => <Amount measure={:fan} own={line.fan_b} other={line.fan_a}/>
+          "heat_a" => <Amount measure={:heat} own={line.heat_a} other={line.heat_b}/>
+          "heat_b" => <Amount measure={:heat} own={line.heat_b} other={line.heat_a}/>
+          else => <DayButton day={line.day}/>
+        }
+      }
+    </data_table.Table>
+    <p class="muted">"The lower of each pair is in bold. Select a day to replay it."</p>
+  </section>
+}
+
+view Amount(measure: Measure, own: Int, other: Int) {
+  <span class.lower={own < other}>{amount_text(measure, own)}</span>
+}
+
+view DayButton(day: Day) {
+  <button
+    class="link"
+    class.chosen={day == study.day}
+    aria-label="Replay {day.label}"
+    on.click={study.choose_day(day)}
+  >
+    {day.label}
+  </button>
+}
