@@ -1,5 +1,6 @@
 // A School Day's Air: one made-up school day, replayed under two ventilation designs.
 import widgets/tabs
+import widgets/toasts
 import widgets/tooltips
 import ./focus { Topic }
 import ./rules/replay { Side }
@@ -30,6 +31,7 @@ view Page() {
     <Legend/>
     <Topics/>
     if focus.selected is some(selection) { <Explanation selection={selection}/> }
+    <toasts.ToastList/>
     <tooltips.Tooltips/>
   </main>
 }

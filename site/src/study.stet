@@ -1,4 +1,8 @@
-// What's being studied: a day, two designs and the thresholds. Every result follows from these.
+// What's being studied: a day, two designs and the thresholds. Every result follows from these. The
+// designs and the thresholds are saved in the browser, so that they can be set up before a meeting.
+import json { Json }
+import storage
+import widgets/toasts
 import ./rules/days { Day }
 import ./rules/design { Design }
 import ./rules/exposure { Breath, Exposure }
@@ -6,14 +10,24 @@ import ./rules/limits { Limits }
 import ./rules/replay { Comparison, Side }
 import ./rules/school { Class }
 
-const first_designs = [Design { fan_size: 2000 }, Design { fan_size: 2400, has_sensors: true }]
+pub const first_designs = [Design { fan_size: 2000 }, Design { fan_size: 2400, has_sensors: true }]
 
-var designs = first_designs
+data Saved { designs: [Design; 2], limits: Limits }
+Saved is Json
+
+live store = storage.slot(
+  "study",
+  Saved { designs: first_designs, limits: Limits {} },
+  on.outside_change: replace_design.stop(),
+)
+
 pub var day = Day.wet
-pub var limits = Limits {}
+pub live limits = @store.value.limits
+
+// Going through this keeps a change of threshold from working out the day's air again.
+live designs = @store.value.designs
 
 pub live comparison = Comparison(@day, design_of(:a), design_of(:b))
-
 pub live exposures = Side.all.map(side => Exposure(@comparison.side(side)))
 
 pub fn design_of(side: Side) -> Design { @designs[Int(side)] }
@@ -21,5 +35,24 @@ pub fn design_of(side: Side) -> Design { @designs[Int(side)] }
 pub fn breaths(side: Side, class: Class) -> List<Breath> { @exposures[Int(side)].of_class(class) }
 
 pub fn choose_day(chosen: Day) { @day = chosen }
-pub fn set_limits(chosen: Limits) { @limits = chosen }
-pub fn set_design(side: Side, chosen: Design) { @designs[Int(side)] = chosen }
+
+pub fn set_limits(chosen: Limits) { @store.change(saved => saved.limits = chosen) }
+
+fn save_design(side: Side, chosen: Design) {
+  @store.change(saved => saved.designs[Int(side)] = chosen)
+}
+
+pub fn set_design(side: Side, chosen: Design) {
+  // An Undo that was still on offer would now throw this change away.
+  replace_design.stop()
+  save_design(side, chosen)
+}
+
+// Replaces a whole design, and offers to put it back.
+pub action replace_design(side: Side, chosen: Design, notice: Text) {
+  restart if running
+
+  before = design_of(side)
+  save_design(side, chosen)
+  if await toasts.show_with_button(notice, "Undo") { save_design(side, before) }
+}

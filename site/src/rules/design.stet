@@ -1,4 +1,5 @@
 // The choices that make up one ventilation design.
+import json { Json }
 import ./school { Room, room_count }
 
 pub const smallest_fan = 1000
@@ -18,6 +19,8 @@ pub data Design {
   has_flush: Bool = false,
   has_heat_recovery: Bool = false,
 }
+
+pub Design is Json
 
 pub fn Design.share(self, room: Room) -> Share { @shares[Int(room)] }
 

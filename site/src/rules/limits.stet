@@ -1,4 +1,5 @@
 // The thresholds that turn a reading into a word. They judge the air, and never change it.
+import json { Json }
 
 pub const lowest_limit = 600
 pub const highest_limit = 2500
@@ -7,6 +8,7 @@ pub type Limit = Int where lowest_limit <= it <= highest_limit
 pub type Quality = fresh | stuffy | stale
 
 pub data Limits { stuffy: Limit = 1000, stale: Limit = 1500 } where stuffy <= stale
+pub Limits is Json
 
 pub fn Limits.judge(self, ppm: Int) -> Quality {
   if ppm >= @stale { :stale } else if ppm >= @stuffy { :stuffy } else { :fresh }

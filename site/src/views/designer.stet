@@ -10,80 +10,118 @@ import ./labels { DesignTitle }
 
 pub view Designer(side: Side) {
   live current = study.design_of(side)
-  live schedule = fan.schedule(@current)
-
-  fn redesign(changed: Design) { study.set_design(side, changed) }
 
   <section class="panel designer side-{side.name}" aria-label="Settings of {side.label}">
     <DesignTitle side={side}/>
-    <div class="setting fan-size">
-      <b>"Fan size"</b>
+    <FanSize side={side} current={@current}/>
+    <Switches side={side} current={@current}/>
+    <Dampers side={side} current={@current}/>
+    <Footer side={side} current={@current}/>
+  </section>
+}
+
+view FanSize(side: Side, current: Design) {
+  <div class="setting fan-size">
+    <b>"Fan size"</b>
+    <input
+      type="range"
+      aria-label="Fan size in {side.label}"
+      min={smallest_fan}
+      max={largest_fan}
+      step="100"
+      value={current.fan_size}
+      on.input={study.set_design(side, Design { ..current, fan_size: value })}
+    />
+    <b class="flow-rate">"{current.fan_size.with_commas()} L/s"</b>
+  </div>
+}
+
+view Switches(side: Side, current: Design) {
+  <div class="switches">
+    <Switch
+      side={side}
+      name="Flush between lessons"
+      hint="Run the fan flat out at each changeover, for the rooms that were just used"
+      is_on={current.has_flush}
+      on.flip={study.set_design(side, Design { ..current, has_flush: value })}
+    />
+    <Switch
+      side={side}
+      name="CO₂ sensors"
+      hint="Give stuffy rooms more air than their share, and fresh rooms less"
+      is_on={current.has_sensors}
+      on.flip={study.set_design(side, Design { ..current, has_sensors: value })}
+    />
+    <Switch
+      side={side}
+      name="Heat recovery"
+      hint="Warm the fresh air with the stale air, which makes the fan work harder"
+      is_on={current.has_heat_recovery}
+      on.flip={study.set_design(side, Design { ..current, has_heat_recovery: value })}
+    />
+  </div>
+}
+
+view Dampers(side: Side, current: Design) {
+  live schedule = fan.schedule(current)
+
+  <div class="setting headings muted">
+    <span>"Room"</span>
+    <span>"Its share"</span>
+    <span class="flow-rate">"Schedule"</span>
+    <span>"Its air, all day"</span>
+  </div>
+  for room in Room.all {
+    <div class="setting damper room-{room.name}">
+      <span>{room.label}</span>
       <input
         type="range"
-        aria-label="Fan size in {side.label}"
-        min={smallest_fan}
-        max={largest_fan}
-        step="100"
-        value={@current.fan_size}
-        on.input={redesign(Design { ..@current, fan_size: value })}
+        aria-label="Share for {room.label} in {side.label}"
+        aria-valuetext="{@schedule[Int(room)]} liters a second"
+        min="0"
+        max={widest_share}
+        value={current.share(room)}
+        on.input={study.set_design(side, current.with_share(room, value))}
       />
-      <b class="flow-rate">"{@current.fan_size.with_commas()} L/s"</b>
+      <span class="flow-rate">"{@schedule[Int(room)].with_commas()} L/s"</span>
+      <DayStrip side={side} room={room}/>
     </div>
-    <div class="switches">
-      <Switch
-        side={side}
-        name="Flush between lessons"
-        hint="Run the fan flat out at each changeover, for the rooms that were just used"
-        is_on={@current.has_flush}
-        on.flip={redesign(Design { ..@current, has_flush: value })}
-      />
-      <Switch
-        side={side}
-        name="CO₂ sensors"
-        hint="Give stuffy rooms more air than their share, and fresh rooms less"
-        is_on={@current.has_sensors}
-        on.flip={redesign(Design { ..@current, has_sensors: value })}
-      />
-      <Switch
-        side={side}
-        name="Heat recovery"
-        hint="Warm the fresh air with the stale air, which makes the fan work harder"
-        is_on={@current.has_heat_recovery}
-        on.flip={redesign(Design { ..@current, has_heat_recovery: value })}
-      />
-    </div>
-    <div class="setting headings muted">
-      <span>"Room"</span>
-      <span>"Its share"</span>
-      <span class="flow-rate">"Schedule"</span>
-      <span>"Its air, all day"</span>
-    </div>
-    for room in Room.all {
-      <div class="setting damper room-{room.name}">
-        <span>{room.label}</span>
-        <input
-          type="range"
-          aria-label="Share for {room.label} in {side.label}"
-          aria-valuetext="{@schedule[Int(room)]} liters a second"
-          min="0"
-          max={widest_share}
-          value={@current.share(room)}
-          on.input={redesign(@current.with_share(room, value))}
-        />
-        <span class="flow-rate">"{@schedule[Int(room)].with_commas()} L/s"</span>
-        <DayStrip side={side} room={room}/>
-      </div>
-    }
-    <footer>
-      <p class="muted">
-        if @schedule.sum() == 0 {
-          "Every room is shut off, so the fan delivers nothing."
-        } else {
-          "The rooms share {@schedule.sum().with_commas()} L/s, the fan’s quiet speed."
-        }
-      </p>
-    </footer>
-  </section>
+  }
+}
+
+view Footer(side: Side, current: Design) {
+  live total = fan.schedule(current).sum()
+  live first = study.first_designs[Int(side)]
+  live other = study.design_of(side.other())
+
+  <footer>
+    <p class="muted">
+      if @total == 0 {
+        "Every room is shut off, so the fan delivers nothing."
+      } else {
+        "The rooms share {@total.with_commas()} L/s, the fan’s quiet speed."
+      }
+    </p>
+    <button
+      class="small"
+      disabled={current == @other}
+      on.click={study.replace_design(
+        side,
+        @other,
+        "{side.label} is now a copy of {side.other().letter}.",
+      )}
+    >
+      "Copy from {side.other().letter}"
+    </button>
+    <button
+      class="small"
+      aria-label="Reset {side.label}"
+      disabled={current == @first}
+      on.click={study.replace_design(side, @first, "{side.label} has been reset.")}
+    >
+      "Reset"
+    </button>
+  </footer>
 }
 
 view Switch(side: Side, name: Str, hint: Str, is_on: Bool, on.flip: Bool) {

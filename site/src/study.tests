@@ -1,0 +1,66 @@
+import test_tabs { BrowserTab, css, open_blank_tab, open_tab }
+
+with test_tabs
+
+fn open_designs() -> BrowserTab {
+  tab = open_tab("/")
+  tab.click("Change the designs")
+  tab
+}
+
+fn descriptions(tab: BrowserTab) -> List<Text> { tab.texts(css(".plan .design-title p")) }
+
+test "the designs and the thresholds outlast a reload" {
+  tab = open_designs()
+  tab.click("Flush between lessons in Design A")
+  tab.type("Fan size in Design B", "3100")
+  tab.type("Stale threshold", "1750")
+  tab.reload()
+  expect descriptions(tab) == ["2,000 L/s fan · steady flow · flush", "3,100 L/s fan · CO₂ sensors"]
+  expect tab.value("Stale threshold") == "1750"
+}
+
+test "copying a design can be undone, and a design can be reset" {
+  tab = open_designs()
+  tab.click("Heat recovery in Design B")
+  tab.click("Copy from A")
+  expect descriptions(tab) == ["2,000 L/s fan · steady flow", "2,000 L/s fan · steady flow"]
+  expect tab.is_disabled("Copy from A")
+
+  tab.click("Undo")
+  expect descriptions(tab)[1] == "2,400 L/s fan · CO₂ sensors · heat recovery"
+  tab.click("Reset Design B")
+  expect descriptions(tab)[1] == "2,400 L/s fan · CO₂ sensors"
+}
+
+test "Undo is withdrawn once it would lose a later change, from this tab or another" {
+  tabs = [open_designs(), open_designs()]
+  tabs[0].click("Copy from A")
+  expect tabs[0].is_visible("Undo")
+  tabs[each(0, 1)].type("Fan size in Design B", "3100")
+  expect not tabs[0].is_visible("Undo")
+}
+
+test "two tabs keep each other's changes" {
+  (first, second) = (open_designs(), open_designs())
+  first.type("Stale threshold", "1750")
+  second.type("Stuffy threshold", "800")
+  second.click("Heat recovery in Design A")
+  first.type("Fan size in Design A", "1500")
+  for tab in [first, second] {
+    expect tab.texts(css(".legend li")) == ["Fresh", "Stuffy from 800", "Stale from 1,750"]
+    expect descriptions(tab)[0] == "1,500 L/s fan · steady flow · heat recovery"
+  }
+}
+
+test "a saved fan that's out of range isn't loaded" {
+  (size, shown) = each(("1500", "1,500"), ("0", "2,000"))
+  tab = open_blank_tab()
+  tab.store(
+    :local,
+    "study",
+    `{"designs":[{"fan_size":?},{"fan_size":3000}],"limits":{}}`.replace("?", size),
+  )
+  tab.visit("/")
+  expect descriptions(tab)[0] == "{shown} L/s fan · steady flow"
+}
