@@ -5,6 +5,7 @@ import widgets/tooltips
 import ./focus { Topic }
 import ./rules/replay { Side }
 import ./views/all_days { AllDays }
+import ./views/assumptions { Assumptions }
 import ./views/day_picker { DayPicker }
 import ./views/designer { Designer }
 import ./views/explanation { Explanation }
@@ -61,6 +62,7 @@ view Topics() {
         <Scoreboard/>
         <AllDays/>
       }
+      :assumptions => <Assumptions/>
     }
   </tabs.Panel>
 }

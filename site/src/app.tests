@@ -12,3 +12,16 @@ test "choosing a day changes both plans" {
   expect tab.texts(css(".room-math .reading")) == ["420 ppm", "420 ppm"]
   expect tab.has_text(css(".story"), "It’s 10 °C.")
 }
+
+test "the assumptions show the model's figures, and the thresholds can be reset there" {
+  tab = open_tab("/")
+  tab.click("Assumptions")
+  expect tab.texts(css(".breath li"))[1] == "Lesson 270 mL"
+  expect tab.texts(css(".volumes li"))[7] == "Hall 900 m³, 50 L/s"
+
+  tab.type("Stale threshold", "2000")
+  tab.type("Stuffy threshold", "1800")
+  expect tab.has_text(css(".assumptions"), "at 1,800 ppm or more, and stale at 2,000 ppm or more")
+  tab.click("Reset the thresholds")
+  expect tab.value("Stuffy threshold") == "1000" and tab.value("Stale threshold") == "1500"
+}

@@ -9,6 +9,7 @@ pub table Topic | label: Str {
   peaks         | "Find the peaks"
   designs       | "Change the designs"
   days          | "Compare all days"
+  assumptions   | "Assumptions"
 }
 
 // A reading that someone has asked to have explained.

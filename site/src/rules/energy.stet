@@ -9,10 +9,13 @@ pub const recovered_percent = 75
 // A heat exchanger is harder to blow through.
 pub const recovery_drag_percent = 30
 
-// A fan draws 0.5 watts for each liter a second at a crawl. That rises with the square of its
-// speed, to 2 watts when it's flat out.
+// A fan draws this much for each liter a second, which rises with the square of its speed.
+pub const crawl_milliwatts = 500
+pub const flat_out_milliwatts = 2000
+
 fn fan_watts(design: Design, flow: Int) -> Int {
-  milliwatts_each = 500 + 1500 * flow * flow / (design.fan_size * design.fan_size)
+  rise = flat_out_milliwatts - crawl_milliwatts
+  milliwatts_each = crawl_milliwatts + rise * flow * flow / (design.fan_size * design.fan_size)
   percent = if design.has_heat_recovery { 100 + recovery_drag_percent } else { 100 }
   flow * milliwatts_each * percent / 100_000
 }

@@ -1,0 +1,127 @@
+// What the model takes for granted. The figures come from the constants that the rules use.
+import ../rules/energy
+import ../rules/fan { sensor_full, sensor_idle }
+import ../rules/limits { Limits }
+import ../rules/mixing
+import ../rules/school { Activity, Class, Room }
+import ../study
+
+const indoor_activities = [Activity.exam, :lesson, :lunch, :singing, :wet_play, :walking, :sport]
+
+pub view Assumptions() {
+  <p class="caution">
+    "The school and its days are invented, and the model is simple. "
+    "It’s for showing how two designs differ, and not for sizing a real system."
+  </p>
+  <div class="assumptions">
+    <Air/>
+    <People/>
+    <Rooms/>
+    <Fan/>
+    <Energy/>
+    <Counting/>
+  </div>
+}
+
+view Card(title: Str, children: view()) {
+  <section class="panel"><h2>{title}</h2> children()</section>
+}
+
+view Air() {
+  <Card title="The air">
+    <p>
+      "Each room is one well-stirred box. Every minute, its breath and its fresh air are mixed "
+      "in, and as much air leaves as came in."
+    </p>
+    <p class="formula">"next level = (level × room + breath) ÷ (room + fresh air)"</p>
+    <p>
+      "That level is on top of the {mixing.outdoor_ppm} ppm outdoors, which is where every room "
+      "starts the day. Windows stay shut, and no air passes between rooms."
+    </p>
+  </Card>
+}
+
+view People() {
+  <Card title="The people">
+    <p>
+      "There are {school.roll} children in {Class.all.size} classes. Each class stays together, "
+      "with one teacher. Each person breathes out this much carbon dioxide a minute:"
+    </p>
+    <ul class="breath">
+      for activity in indoor_activities {
+        <li>"{activity.label} " <b>"{activity.child_breath} mL"</b></li>
+      }
+      <li>"Any adult " <b>"{school.adult_breath} mL"</b></li>
+    </ul>
+  </Card>
+}
+
+view Rooms() {
+  <Card title="The rooms">
+    <p>
+      "A class that changes places spends all five minutes in the corridor. Each room has this "
+      "volume, and this much outdoor air leaks into it:"
+    </p>
+    <ul class="volumes">
+      for room in Room.all {
+        <li>"{room.label} " <b>"{room.cubic_meters} m³, {room.leak} L/s"</b></li>
+      }
+    </ul>
+  </Card>
+}
+
+view Fan() {
+  <Card title="The fan">
+    <p>
+      "Its size is the liters a second (L/s) that it delivers flat out. To stay quiet it runs at "
+      "no more than {fan.quiet_percent}%, which the rooms divide by their shares."
+    </p>
+    <p>
+      "A sensor asks for {sensor_idle.percent}% of its room’s schedule at {sensor_idle.ppm} ppm, "
+      "rising to {sensor_full.percent}% at {sensor_full.ppm.with_commas()} ppm. If they ask for "
+      "too much, all are cut back alike."
+    </p>
+    <p>
+      "A flush runs the fan flat out for a changeover, and sends the extra to the rooms that "
+      "were just used. The ducts can carry any flow."
+    </p>
+  </Card>
+}
+
+view Energy() {
+  <Card title="Energy">
+    <p>
+      "The fan draws {F64(energy.crawl_milliwatts) / 1000.0} W for each L/s at a crawl. That "
+      "rises with the square of its speed, to {energy.flat_out_milliwatts / 1000} W."
+    </p>
+    <p>
+      "Heat lost is what it takes to warm the fan’s air to {energy.indoor_celsius} °C. Walls, "
+      "leaks and body heat are the same under both designs, and are left out."
+    </p>
+    <p>
+      "Heat recovery saves {energy.recovered_percent}% of that heat, and adds "
+      "{energy.recovery_drag_percent}% to the fan’s energy."
+    </p>
+  </Card>
+}
+
+view Counting() {
+  <Card title="What counts as stale">
+    <p>
+      "A minute is stuffy if it ends at {study.limits.stuffy.with_commas()} ppm or more, and "
+      "stale at {study.limits.stale.with_commas()} ppm or more. The slider under the plans moves "
+      "both."
+    </p>
+    <p>
+      "Carbon dioxide shows how much of the air has been breathed before. These thresholds are "
+      "about ventilation, and aren’t safety limits."
+    </p>
+    <button
+      class="small"
+      disabled={study.limits == Limits {}}
+      on.click={study.set_limits(Limits {})}
+    >
+      "Reset the thresholds"
+    </button>
+  </Card>
+}
