@@ -3,6 +3,7 @@ import widgets/tabs
 import widgets/toasts
 import widgets/tooltips
 import ./focus { Topic }
+import ./keys
 import ./rules/replay { Side }
 import ./views/all_days { AllDays }
 import ./views/assumptions { Assumptions }
@@ -17,7 +18,7 @@ import ./views/scoreboard { Scoreboard }
 import ./views/transport { Transport }
 
 view Page() {
-  <main>
+  <main on.keydown={keys.press(event)}>
     <header>
       <hgroup>
         <h1>"A School Day’s Air"</h1>

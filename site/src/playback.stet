@@ -1,4 +1,5 @@
 // The moment of the day that's on show, and how it moves. No result depends on anything here.
+import ./chime
 import ./rules/bells { Minute }
 import ./rules/playhead { Playhead, Speed }
 
@@ -10,11 +11,17 @@ var position = Playhead.at(284)
 
 pub var speed = Speed.normal
 pub var is_playing = false
+pub var has_sound = false
 
 pub live minute: Minute = @position.minute()
 pub live time = @position.time()
 
 pub fn set_speed(chosen: Speed) { @speed = chosen }
+
+pub fn switch_sound() {
+  @has_sound = not @has_sound
+  if @has_sound { chime.ring() }
+}
 
 pub fn pause_at(target: Minute) {
   @position = Playhead.at(target)
@@ -39,7 +46,9 @@ task play {
   var last_frame = (await Window.next_frame()).round()
   while not @position.is_at_end() {
     now = (await Window.next_frame()).round()
+    bell = @position.next_bell()
     @position = @position.after(u16((now - last_frame).to_int_clamped(0, longest_frame)), @speed)
+    if @has_sound and @position.minute() >= bell { chime.ring() }
     last_frame = now
   }
 

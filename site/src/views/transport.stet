@@ -16,6 +16,7 @@ pub view Transport() {
       <span><b>"{headline(playback.minute)}: "</b>{commentary(study.day, playback.minute)}</span>
     </p>
     <div class="options">
+      <SoundButton/>
       <select aria-label="Speed" value={playback.speed} on.change={playback.set_speed(value)}>
         for speed in Speed.all {
           <option value={speed.name}>"{speed.minutes_per_second} min/s"</option>
@@ -26,9 +27,26 @@ pub view Transport() {
   </section>
 }
 
+view SoundButton() {
+  <button
+    class="ghost icon"
+    aria-label="Bell sound"
+    data-tip="Bell sound"
+    aria-pressed={playback.has_sound}
+    on.click={playback.switch_sound()}
+  >
+    if playback.has_sound { <Icon name={icons.volume_2}/> } else { <Icon name={icons.volume_x}/> }
+  </button>
+}
+
 view Buttons() {
   <div class="buttons">
-    <button class="primary play" on.click={playback.play_or_pause()}>
+    <button
+      class="primary play"
+      data-tip="Play or pause"
+      data-tip-keys="K"
+      on.click={playback.play_or_pause()}
+    >
       if playback.is_playing {
         <Icon name={icons.pause}/>"Pause"
       } else {
@@ -42,6 +60,7 @@ view Buttons() {
       class="ghost icon"
       aria-label="Previous bell"
       data-tip="Previous bell"
+      data-tip-keys="J"
       on.click={playback.previous_bell()}
     >
       <Icon name={icons.skip_back}/>
@@ -50,6 +69,7 @@ view Buttons() {
       class="ghost icon"
       aria-label="Next bell"
       data-tip="Next bell"
+      data-tip-keys="L"
       on.click={playback.next_bell()}
     >
       <Icon name={icons.skip_forward}/>

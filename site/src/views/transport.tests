@@ -49,3 +49,17 @@ test "the skip buttons go from bell to bell, and the commentary follows" {
   expect tab.texts(css("time")) == ["09:00"] and tab.count(css(".ringing")) == 0
   expect tab.texts(css(".news")) == ["Lesson 1: 5 classes at their desks, 1 class singing"]
 }
+
+test "the keys skip, play and pause, and the day plays on through a bell that sounds" {
+  tab = open_tab("/")
+  tab.click("Bell sound")
+  tab.press("j")
+  expect tab.texts(css("time")) == ["12:50"]
+  tab.press("l")
+  expect tab.texts(css("time")) == ["13:15"]
+  tab.press("k")
+  wait(2200ms)
+  tab.press("k")
+  wait(1s)
+  expect tab.texts(css("time")) == ["13:21"]
+}
