@@ -25,3 +25,13 @@ test "the assumptions show the model's figures, and the thresholds can be reset 
   tab.click("Reset the thresholds")
   expect tab.value("Stuffy threshold") == "1000" and tab.value("Stale threshold") == "1500"
 }
+
+test "every topic fits a phone" {
+  set_time_limit(120s)
+  tab = open_tab("/")
+  tab.resize(360, 740)
+  for topic in Topic.all {
+    tab.click(topic.label)
+    expect not tab.overflows_horizontally(css("html"))
+  }
+}

@@ -55,7 +55,7 @@ pub view Bands(readings: [Int]) {
 
 pub view StaleLabel(top: Int) {
   <small class="limit" style.bottom="{percent_up(study.limits.stale, top)}%">
-    "Stale from {study.limits.stale.with_commas()} ppm"
+    "Stale" <span class="wide-only">" from {study.limits.stale.with_commas()} ppm"</span>
   </small>
 }
 

@@ -1,4 +1,5 @@
 // One design's floor plan, at the moment that's on show.
+import extra/zoomable { Zoomable }
 import ../focus { Selection }
 import ../playback
 import ../rules/replay { Side }
@@ -12,34 +13,39 @@ import ./people { People }
 import ./totals { RunningTotals }
 import ./weather { Rain }
 
+// The plans zoom together, so that they always show the same rooms.
+var zoom = zoomable.Zoom.new()
+
 pub view Plan(side: Side) {
+  <section class="panel plan side-{side.name}">
+    <DesignTitle side={side}/>
+    <Zoomable label="Floor plan of {side.label}" most={4.0} zoom={edit @zoom}>
+      <Drawing side={side}/>
+    </Zoomable>
+    <RunningTotals side={side}/>
+  </section>
+}
+
+view Drawing(side: Side) {
   live replay = study.comparison.side(side)
   live airflow = @replay.airflow(playback.minute)
 
-  <section class="panel plan side-{side.name}" aria-label="Floor plan of {side.label}">
-    <DesignTitle side={side}/>
-    <svg viewBox="0 0 {layout.width} {layout.height}">
-      <grounds.Grounds is_frosty={study.day.celsius < 0}/>
-      if study.day.is_raining(playback.minute) { <Rain time={playback.time}/> }
-      for room in Room.all {
-        <Selectable side={side} room={room}>
-          <building.Floor
-            room={room}
-            ppm={@replay.ppm(room, playback.minute)}
-            limits={study.limits}
-          />
-        </Selectable>
-      }
-      <building.Doors/>
-      <building.Ducts airflow={@airflow}/>
-      <building.Fan size={@replay.design.fan_size} degrees={playback.time * 70.0}/>
-      for room in Room.all {
-        <building.Sign room={room} ppm={@replay.ppm(room, playback.minute)} limits={study.limits}/>
-      }
-      <People/>
-    </svg>
-    <RunningTotals side={side}/>
-  </section>
+  <svg viewBox="0 0 {layout.width} {layout.height}">
+    <grounds.Grounds is_frosty={study.day.celsius < 0}/>
+    if study.day.is_raining(playback.minute) { <Rain time={playback.time}/> }
+    for room in Room.all {
+      <Selectable side={side} room={room}>
+        <building.Floor room={room} ppm={@replay.ppm(room, playback.minute)} limits={study.limits}/>
+      </Selectable>
+    }
+    <building.Doors/>
+    <building.Ducts airflow={@airflow}/>
+    <building.Fan size={@replay.design.fan_size} degrees={playback.time * 70.0}/>
+    for room in Room.all {
+      <building.Sign room={room} ppm={@replay.ppm(room, playback.minute)} limits={study.limits}/>
+    }
+    <People/>
+  </svg>
 }
 
 view Selectable(side: Side, room: Room, children: view()) {

@@ -1,4 +1,4 @@
-import test_tabs { css, open_tab }
+import test_tabs { css, open_tab, wait }
 
 with test_tabs
 
@@ -46,4 +46,27 @@ test "it rains on both plans from noon, on the wet day alone" {
   expect tab.count(css(".rain")) == 2
   tab.click("Fine day")
   expect tab.count(css(".rain")) == 0
+}
+
+test "the plans zoom together, and a room can still be selected" {
+  set_time_limit(120s)
+  tab = open_tab("/")
+  before = tab.bounding_box(css(".plan.side-b .floor.room-history")).width
+  tab.click(css(".plan.side-a [aria-label='Zoom in']"))
+  wait(1s)
+  expect tab.bounding_box(css(".plan.side-b .floor.room-history")).width > before * 1.9
+
+  // A drag that starts on a room only pans.
+  corridor = "Explain Corridor under Design B"
+  tab.point_at(corridor, 400.0, 20.0)
+  tab.pointer_down()
+  tab.point_at(corridor, 460.0, 40.0)
+  tab.pointer_up()
+  wait(2s)
+  expect tab.count(css("dialog")) == 0
+
+  tab.point_at(corridor, 400.0, 20.0)
+  tab.pointer_down()
+  tab.pointer_up()
+  expect tab.texts(css("dialog h2")) == ["Corridor at 13:14"]
 }

@@ -51,6 +51,11 @@ input::-moz-range-thumb { width: 8px; height: 2rem; border: 0; border-radius: 4p
   .transport { position: sticky; top: 0.25rem; z-index: 5; box-shadow: 0 2px 10px #0000000f; }
 }
 
+/* The commentary keeps room for its longest line, so that the plans stay still as it changes. */
+@media (max-width: 1100px) {
+  .news { min-height: 3.6em; font-size: 0.85rem; }
+}
+
 @media (max-width: 800px) {
   .transport { grid-template-columns: minmax(0, 1fr) auto; gap: 0.5rem; }
   time { justify-self: end; }
