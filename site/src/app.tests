@@ -35,3 +35,11 @@ test "every topic fits a phone" {
     expect not tab.overflows_horizontally(css("html"))
   }
 }
+
+test "the page survives being used at random" {
+  set_time_limit(240s)
+  tab = open_tab("/")
+  tab.set_frame_rate(1)
+  tab.click(each("Follow a class", "Change the designs"))
+  tab.run_random_steps(30)
+}

@@ -105,6 +105,8 @@ pub data Crowd { groups: List<Group>, visitors: Int }
 pub data Group { class: Class, activity: Activity }
 
 pub fn Day.crowd(self, room: Room, minute: Minute) -> Crowd {
+  claim result.groups.map(group => group.class) == @classes_in(:inside(room), minute)
+
   classes = @classes_in(:inside(room), minute)
   Crowd {
     groups: classes.map(class => Group { class, activity: @slot_at(class, minute).activity }),

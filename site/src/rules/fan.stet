@@ -51,6 +51,8 @@ fn divide(flow: Int, weights: [Int]) -> List<Int> {
 
 // The designer's schedule: what each room gets at quiet speed, before sensors or a flush.
 pub fn schedule(design: Design) -> List<Int> {
+  claim if design.shares.any(share => share > 0) { result.sum() == quiet_flow(design) }
+
   divide(quiet_flow(design), design.shares.map(share => Int(share)))
 }
 
@@ -79,6 +81,9 @@ pub fn airflow(design: Design, readings: [Int], flushed: [Room]) -> Airflow {
   require readings.size == room_count
   claim result.delivered <= design.fan_size
   claim if flushed.is_empty() { result.delivered <= quiet_flow(design) }
+
+  // A fan with no sensors holds nothing back, as long as some room can take its air.
+  claim if not design.has_sensors { result.delivered >= schedule(design).sum() }
 
   // Flushing one room never takes air away from another.
   claim every i in 0..room_count { result.supplies[i] >= quiet_supplies(design, readings)[i] }

@@ -52,6 +52,11 @@ pub fn Replay.airflow(self, minute: Minute) -> read Airflow {
   @frames[minute].airflow
 }
 
+// Adding up the figures at the nine vents never gives more than the fan can deliver.
+pub proof fn vents_never_exceed_fan(replay: Replay, minute: Minute) {
+  claim Room.all.sum(room => replay.airflow(minute).supply(room)) <= replay.design.fan_size
+}
+
 pub fn Replay.excess(self, room: Room, minute: Minute) -> Excess {
   @frames[minute].excess[Int(room)]
 }
