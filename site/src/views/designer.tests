@@ -1,5 +1,5 @@
 // The whole-day figures here came from a separate floating-point version of the model.
-import test_tabs { BrowserTab, css, open_tab, wait }
+import test_tabs { BrowserTab, css, open_tab, role, wait }
 
 with test_tabs
 
@@ -24,6 +24,8 @@ test "a bigger fan clears the air, costs more, and leaves the other design alone
 test "giving one room more takes it from the others" {
   tab = open_at_end_of_day()
   expect tab.count(css(".side-a .damper.room-music .stale")) > 0
+  expect tab.count(css(".side-b .damper.room-music .stale")) == 0
+  expect tab.count(role(:img, "Music is stale for 270 min")) == 1
   tab.type("Share for Music in Design A", "40")
   flows = [80, 80, 80, 96, 80, 320, 80, 288, 96].map(flow => "{flow} L/s")
   expect tab.texts(css(".side-a .damper .flow-rate")) == flows

@@ -50,3 +50,27 @@ test "selecting pauses the day, and an unused room has only outdoor air to show"
   tab.press("escape")
   expect tab.count(css("dialog")) == 0 and tab.texts(css("time")) == ["08:30"]
 }
+
+test "old events are lumped together, and the parts still add up to the reading" {
+  tab = open_tab("/")
+  tab.click("Peak in English at 14:15 under Design A")
+  expect tab.texts(css(".cause b"))[2] == "Traces from earlier"
+  expect tab.texts(css(".cause .part")) == ["+1,119", "+111", "+11", "420"]
+  expect tab.texts(css("dialog .side-a .pill")) == ["1,661 ppm"]
+}
+
+test "an explanation says what held the sensors back" {
+  tab = open_tab("/")
+  tab.click("Concert")
+  tab.click("Change the designs")
+  tab.type("Fan size in Design B", "1000")
+  for (minute, room, reason) in [
+    ("145", "English", "The fan was at its quiet limit for 55 min."),
+    ("405", "Hall", "The room had all that its share allows for 55 min."),
+  ] {
+    tab.type("Time of day", minute)
+    tab.press_in("Explain {room} under Design B", "enter")
+    expect tab.texts(css(".cause p"))[0].ends_with(reason)
+    tab.click("Close")
+  }
+}

@@ -53,3 +53,26 @@ test "a class that's on the trip has nothing to list" {
   expect tab.is_visible("The Whales have no lessons in school today.")
   expect tab.texts(css(".count strong")) == ["0 min", "0 min"]
 }
+
+test "the route, the small plans and the whole day's minutes are the followed class's" {
+  tab = open_tab("/")
+  expect tab.texts(css(".side-a .route span"))
+    == ["Out", "Science", "Hall", "Out", "Math", "Science", "Hall", "English", "Music"]
+  expect tab.texts(css(".side-a .whole-day"))
+    == ["Over the whole day: 132 min stale (89 inherited), 162 min stuffy and 126 min fresh."]
+  for side in ["a", "b"] {
+    expect tab.attribute(css(".journey.side-{side} .room-math"), "fill")
+      == tab.attribute(css(".plan.side-{side} .floor.room-math"), "fill")
+  }
+}
+
+test "the chart's bands and the timetable follow the thresholds" {
+  tab = open_tab("/")
+  tab.type("Stale threshold", "1200")
+  expect tab.attribute(css(".side-a .threshold"), "d") == "M 0,1200 H 420"
+  for (band, height) in [("fresh", 1000), ("stuffy", 1200), ("stale", 2009)] {
+    expect (tab.attribute(css(".side-a .band.{band}"), "d") else "").contains(" 405,{height} ")
+  }
+
+  expect tab.texts(css(".timetable td")).last() == "40 min, 11 inherited"
+}

@@ -70,3 +70,11 @@ test "the plans zoom together, and a room can still be selected" {
   tab.pointer_up()
   expect tab.texts(css("dialog h2")) == ["Corridor at 13:14"]
 }
+
+test "the parents are drawn while the concert lasts" {
+  tab = open_tab("/")
+  tab.click("Concert")
+  tab.type("Time of day", "360")
+  dots = tab.attribute(css(".side-a .visitors .bodies"), "d") else ""
+  expect dots.bytes.count(byte => byte == 'M') == 120
+}

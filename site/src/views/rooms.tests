@@ -11,7 +11,10 @@ test "a room has a peak for each time it's used, and selecting one goes to that 
   expect tab.count(css(".side-a .room-english .peak")) == 5
   expect tab.texts(css(".side-a .room-music .peak span")) == ["2,008"]
 
-  tab.click("Peak in English at 09:55 under Design A")
+  // The dot is 85 minutes into the 420.
+  peak = "Peak in English at 09:55 under Design A"
+  expect (tab.attribute(peak, "style") else "").contains("20.238")
+  tab.click(peak)
   expect tab.texts(css(".cause .part")) == ["+1,119", "420"]
   tab.click("Close")
   expect tab.texts(css("time")) == ["09:55"]
