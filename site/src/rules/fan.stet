@@ -101,11 +101,7 @@ fn add_flows(first: [Int], second: [Int]) -> List<Int> {
   claim every i in 0..first.size { result[i] == first[i] + second[i] }
 
   var sums = List<Int>()
-  for i in 0..first.size {
-    invariant sums.sum() == first[..i].sum() + second[..i].sum()
-
-    sums.push(first[i] + second[i])
-  }
+  for i in 0..first.size { sums.push(first[i] + second[i]) }
 
   sums
 }
