@@ -53,7 +53,7 @@ pub view AllDays() {
         }
       }
     </data_table.Table>
-    <p class="muted">"The lower of each pair is in bold. Select a day to replay it."</p>
+    <p class="muted">"The lower of each pair is in bold. Select a day to show it on the plans."</p>
   </section>
 }
 
@@ -65,7 +65,7 @@ view DayButton(day: Day) {
   <button
     class="link"
     class.chosen={day == study.day}
-    aria-label="Replay {day.label}"
+    aria-label="Show {day.label}"
     on.click={study.choose_day(day)}
   >
     {day.label}

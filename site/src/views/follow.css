@@ -9,7 +9,7 @@ p { margin: 0; }
 .small-plan { width: 100%; border-radius: 8px; background: #cfe8ad; }
 .small-plan text { font-size: 84px; text-anchor: middle; dominant-baseline: central; }
 
-.count { display: flex; align-items: center; gap: 0.75rem; margin-top: 0.6rem; font-variant-numeric: tabular-nums; }
+.count { display: flex; min-height: 3rem; align-items: center; gap: 0.75rem; margin-top: 0.6rem; font-variant-numeric: tabular-nums; }
 .count strong { flex: none; font: 800 clamp(1.5rem, 3vw, 2.25rem) var(--font-heading); }
 .whole-day { margin-top: 0.4rem; font-size: 0.875rem; }
 .some-stale { color: var(--stale-text); }
@@ -33,5 +33,4 @@ p { margin: 0; }
 @media (max-width: 1100px) {
   .summary { display: block; }
   .small-plan { display: none; }
-  .count { min-height: 3.2rem; }
 }

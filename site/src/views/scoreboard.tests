@@ -31,7 +31,7 @@ test "two designs that are the same come out the same, on every day" {
   }
 }
 
-test "every day is compared, and any of them can be replayed" {
+test "every day is compared, and any of them can be shown" {
   tab = open_tab("/")
   tab.click("Compare all days")
   expect tab.texts(css(".all-days td:nth-child(2)"))
@@ -40,7 +40,7 @@ test "every day is compared, and any of them can be replayed" {
     == ["Concert", "151 min", "50 min", "8.7 kWh", "7.8 kWh", "151.2 kWh", "150.7 kWh"]
   expect tab.texts(css(".lower"))[..3] == ["0 min", "8.7 kWh", "121.0 kWh"]
 
-  tab.click("Replay Concert")
+  tab.click("Show Concert")
   expect tab.has_text(css(".story"), "120 parents")
   expect tab.texts(css(".measure-stale .amount")) == ["151 min", "50 min"]
 }
