@@ -1,4 +1,4 @@
-// The whole-day figures here came from a separate floating-point version of the model.
+// To work these figures out again, see rules/model.tests.
 import test_tabs { BrowserTab, css, open_tab, role, wait }
 
 with test_tabs

@@ -1,0 +1,84 @@
+// The rules give exactly what the plain model does, in every minute of the day.
+import ./bells { Minute, day_length }
+import ./causes
+import ./days { Day }
+import ./design { Design }
+import ./energy
+import ./exposure { Exposure }
+import ./limits { Limits }
+import ./model { Model }
+import ./replay { Replay }
+import ./school { Class, Room }
+
+// The two starting designs, the variations whose figures other tests quote, and some extremes.
+const samples = [
+  Design { fan_size: 2000 },
+  Design { fan_size: 2400, has_sensors: true },
+  Design { fan_size: 3000 },
+  Design { fan_size: 2000, has_flush: true },
+  Design { fan_size: 2000, has_sensors: true },
+  Design { fan_size: 2000, has_heat_recovery: true },
+  Design { fan_size: 2000, shares: [10, 10, 10, 12, 10, 40, 10, 36, 12] },
+  Design { fan_size: 5000, shares: [0; 9], has_sensors: true, has_flush: true },
+  Design {
+    fan_size: 1000,
+    shares: [1, 60, 0, 60, 60, 7, 60, 0, 60],
+    has_sensors: true,
+    has_flush: true,
+  },
+]
+
+fn expect_same_rooms(replay: Replay, plain: Model) {
+  for minute in 0..=day_length {
+    expect replay.airflow(minute).supplies == plain.supplies[minute]
+    expect replay.flushed_rooms(minute) == Room.all.filter(room => plain.is_flushed(room, minute))
+    for room in Room.all { expect replay.ppm(room, minute) == plain.ppm(room, minute) }
+  }
+}
+
+fn expect_same_classes(replay: Replay, plain: Model, limits: Limits, until: Minute) {
+  breathed = Exposure(replay)
+  expect breathed.stale_per_child(until, limits) == plain.stale_per_child(limits, until: until)
+  for class in Class.all {
+    for minute, breath in breathed.of_class(class) { expect breath.ppm == plain.air(class, minute) }
+  }
+}
+
+fn expect_same(day: Day, design: Design, limits: Limits, until: Minute) {
+  (replay, plain) = (Replay(day, design), Model(day, design))
+  expect_same_rooms(replay, plain)
+  expect_same_classes(replay, plain, limits, until)
+
+  used = energy.used_until(replay, until)
+  expect used.fan_watt_hours == plain.fan_watt_hours(until: until)
+  expect used.heat_watt_hours == plain.heat_watt_hours(until: until)
+}
+
+test "the sample designs agree with the plain model, on every day" {
+  set_time_limit(120s)
+  expect_same(each(Day.all), each(samples), Limits {}, day_length)
+}
+
+test "any design agrees with the plain model" (
+  day: Day,
+  design: Design,
+  limits: Limits,
+  until: Minute,
+) {
+  set_time_limit(120s)
+  expect_same(day, design, limits, until)
+}
+
+test "a reading is divided among its events as the plain model divides it" (
+  day: Day,
+  design: Design,
+  room: Room,
+  minute: Minute,
+) {
+  plain = Model(day, design)
+  for event in causes.events_behind(Replay(day, design), room, minute) {
+    expect event.ppm
+      == plain.ppm_if_emptied(room, event.end, minute)
+        - plain.ppm_if_emptied(room, event.start, minute)
+  }
+}

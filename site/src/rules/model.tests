@@ -1,0 +1,200 @@
+// A slow, plain version of the model, for the tests to compare with. It follows the Assumptions tab
+// and README.md. From the rules it takes only the invented facts: the school's tables, the bells,
+// and each day's timetable, visitors and temperature. Keep it from calling anything else there, or
+// one slip would change both.
+//
+// It also works out the figures that other tests quote. For the Whales' wet day under design A:
+//
+//     stet eval site/src/rules/model.tests \
+//       'Model(:wet, Design { fan_size: 2000 }).minutes(:whales, Limits {})'
+import ./bells { Session }
+import ./days { Day }
+import ./design { Design }
+import ./limits { Limits }
+import ./school { Class, Room, Slot }
+
+// Each list has a row for every minute from 08:30 to 15:30, with a number for every room. A level
+// is in parts per billion above outdoor air.
+pub data Model {
+  day: Day,
+  design: Design,
+  breathed: List<List<Int>> = [],
+  levels: List<List<Int>> = [],
+  supplies: List<List<Int>> = [],
+}
+
+pub fn Model.new(day: Day, design: Design) -> Model {
+  var model = Model { day, design }
+  for minute in 0..=420 {
+    model.breathed.push(Room.all.map(room => breath_in(day, room, minute)))
+    model.levels.push(Room.all.map(room => {
+      if minute == 0 { 0 } else { model.stir(room, model.level(room, minute - 1), minute - 1) }
+    }))
+
+    model.supplies.push(model.share_out(minute))
+  }
+
+  model
+}
+
+// The sessions on each side of a changeover, or none if this minute isn't in one.
+fn changeover(minute: Int) -> (Session, Session)? {
+  for i in 1..Session.all.size {
+    (before, after) = (Session.all[i - 1], Session.all[i])
+    if before.end <= minute < after.start { return (before, after) }
+  }
+
+  none
+}
+
+pub fn whereabouts(day: Day, class: Class, minute: Int) -> Slot {
+  if changeover(minute) is some((before, after)) {
+    (from, to) = (day.slot_in(class, before), day.slot_in(class, after))
+    if from.place == to.place { return from }
+    return Slot { place: :inside(:corridor), activity: :walking }
+  }
+
+  day.slot_in(class, Session.all.first_where(session => minute < session.end) else :home)
+}
+
+fn breath_in(day: Day, room: Room, minute: Int) -> Int {
+  var milliliters = day.visitors(room, minute) * 320
+  for class in Class.all {
+    slot = whereabouts(day, class, minute)
+    if slot.place == :inside(room) {
+      milliliters += class.children * slot.activity.child_breath + 320
+    }
+  }
+
+  milliliters
+}
+
+fn Model.level(self, room: Room, minute: Int) -> Int { @levels[minute][Int(room)] }
+
+fn Model.stir(self, room: Room, level: Int, minute: Int, is_empty: Bool = false) -> Int {
+  breath = if is_empty { 0 } else { @breathed[minute][Int(room)] }
+  liters = room.cubic_meters * 1000
+  fresh_air = 60 * @supplies[minute][Int(room)] + 60 * room.leak
+  (level * liters + breath * 1_000_000) / (liters + fresh_air)
+}
+
+fn rounded(amount: Int, divisor: Int) -> Int {
+  amount / divisor + if amount % divisor * 2 >= divisor { 1 } else { 0 }
+}
+
+fn reading(level: Int) -> Int { 420 + rounded(level, 1000) }
+
+pub fn Model.ppm(self, room: Room, minute: Int) -> Int { reading(@level(room, minute)) }
+
+pub fn Model.is_flushed(self, room: Room, minute: Int) -> Bool {
+  (ended, _) = changeover(minute) else return false
+  was_used = @breathed[ended.end - 1][Int(room)] > 0
+  @design.has_flush and was_used and @design.shares[Int(room)] > 0
+}
+
+// Cuts a flow into whole liters, with each cut at the running total of the weights, rounded down.
+fn cut_up(flow: Int, weights: [Int]) -> List<Int> {
+  whole = max(weights.sum(), 1)
+  cuts = List.filled_by(weights.size + 1, i => flow * weights[..i].sum() / whole)
+  List.filled_by(weights.size, i => cuts[i + 1] - cuts[i])
+}
+
+fn sensor_percent(ppm: Int) -> Int {
+  if ppm <= 600 { 20 } else if ppm >= 1400 { 260 } else { 20 + (ppm - 600) * 3 / 10 }
+}
+
+fn Model.share_out(self, minute: Int) -> List<Int> {
+  quiet = @design.fan_size * 3 / 5
+  shares: List<Int> = @design.shares.map(share => Int(share))
+  var usual = cut_up(quiet, shares)
+  if @design.has_sensors {
+    usual = Room.all.map(room => usual[Int(room)] * sensor_percent(@ppm(room, minute)) / 100)
+    if usual.sum() > quiet { usual = cut_up(quiet, usual) }
+  }
+
+  extra = cut_up(@design.fan_size - usual.sum(), Room.all.map(room => if @is_flushed(room, minute) {
+    shares[Int(room)]
+  } else {
+    0
+  }))
+
+  Room.all.map(room => usual[Int(room)] + extra[Int(room)])
+}
+
+// What a room would read, with the same airflow, if nobody had breathed in it since `emptied`.
+pub fn Model.ppm_if_emptied(self, room: Room, emptied: Int, minute: Int) -> Int {
+  var level = 0
+  for earlier in 0..minute {
+    level = @stir(room, level, earlier, is_empty: earlier >= emptied)
+  }
+
+  reading(level)
+}
+
+// The reading around a class as a minute ends.
+pub fn Model.air(self, class: Class, minute: Int) -> Int {
+  :inside(room) = whereabouts(@day, class, minute).place else return 420
+  @ppm(room, minute + 1)
+}
+
+// The same, had the class's lesson begun with outdoor air.
+pub fn Model.air_from_fresh(self, class: Class, minute: Int) -> Int {
+  slot = whereabouts(@day, class, minute)
+  :inside(room) = slot.place else return 420
+  var began = minute
+  while began > 0 and whereabouts(@day, class, began - 1) == slot { began -= 1 }
+
+  var level = 0
+  for earlier in began..=minute { level = @stir(room, level, earlier) }
+  reading(level)
+}
+
+pub fn word(ppm: Int, limits: Limits) -> Text {
+  if ppm < limits.stuffy { "fresh" } else if ppm < limits.stale { "stuffy" } else { "stale" }
+}
+
+pub data Minutes { fresh: Int = 0, stuffy: Int = 0, stale: Int = 0, inherited: Int = 0 }
+
+pub fn Model.minutes(
+  self,
+  class: Class,
+  limits: Limits,
+  from: Int = 0,
+  until: Int = 420,
+) -> Minutes {
+  var counted = Minutes {}
+  for minute in from..until {
+    match word(@air(class, minute), limits) {
+      "fresh" => counted.fresh += 1
+      "stuffy" => counted.stuffy += 1
+      else => {
+        counted.stale += 1
+        if @air_from_fresh(class, minute) < limits.stale { counted.inherited += 1 }
+      }
+    }
+  }
+
+  counted
+}
+
+pub fn Model.stale_per_child(self, limits: Limits, until: Int = 420) -> Int {
+  total = Class.all.sum(class => class.children * @minutes(class, limits, until: until).stale)
+  max(rounded(total, Class.all.sum(class => class.children)), min(total, 1))
+}
+
+pub fn Model.fan_watt_hours(self, until: Int = 420) -> Int {
+  drag = if @design.has_heat_recovery { 13 } else { 10 }
+  watt_minutes = @supplies[..until].sum(rooms => {
+    flow = rooms.sum()
+    flow * (500 + 1500 * flow.pow(2) / Int(@design.fan_size).pow(2)) * drag / 10_000
+  })
+
+  watt_minutes / 60
+}
+
+pub fn Model.heat_watt_hours(self, until: Int = 420) -> Int {
+  saving = if @design.has_heat_recovery { 4 } else { 1 }
+  @supplies[..until].sum(rooms => rooms.sum() * (20 - @day.celsius) * 6 / (5 * saving)) / 60
+}
+
+pub fn kwh(watt_hours: Int) -> Text { "{(F64(rounded(watt_hours, 100)) / 10.0).to_fixed(1)} kWh" }
