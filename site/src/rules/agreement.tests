@@ -4,9 +4,9 @@ import ./causes
 import ./days { Day }
 import ./design { Design }
 import ./energy
-import ./exposure { Exposure }
+import ./exposure { Exposure, Tally, tally }
 import ./limits { Limits }
-import ./model { Model }
+import ./model { Minutes, Model }
 import ./replay { Replay }
 import ./school { Class, Room }
 
@@ -40,7 +40,13 @@ fn expect_same_classes(replay: Replay, plain: Model, limits: Limits, until: Minu
   breathed = Exposure(replay)
   expect breathed.stale_per_child(until, limits) == plain.stale_per_child(limits, until: until)
   for class in Class.all {
-    for minute, breath in breathed.of_class(class) { expect breath.ppm == plain.air(class, minute) }
+    for minute, breath in breathed.of_class(class) {
+      expect breath.ppm == plain.air(class, minute)
+      expect breath.ppm - breath.inherited == plain.air_from_fresh(class, minute)
+    }
+
+    Minutes { fresh, stuffy, stale, inherited } = plain.minutes(class, limits)
+    expect tally(breathed.of_class(class), limits) == Tally { fresh, stuffy, stale, inherited }
   }
 }
 

@@ -22,15 +22,16 @@ pub fn breaths(replay: Replay, class: Class) -> List<Breath> {
   claim every minute in 0..day_length { result[minute].ppm == air_around(replay, class, minute) }
 
   var taken = List<Breath>()
-  var left: Excess = 0
   var last_slot: Slot? = none
+
+  // What the room would hold if the stay had begun with outdoor air.
+  var own: Excess = 0
   for minute in 0..day_length {
     slot = replay.day.slot_at(class, minute)
     if slot.place is :inside(room) {
-      if last_slot != slot { left = replay.excess(room, minute) }
-      left = replay.dilute(room, left, minute)
-      inherited = mixing.to_ppm(left) - outdoor_ppm
-      taken.push(Breath { ppm: replay.ppm(room, minute + 1), inherited })
+      own = replay.stir(room, if last_slot == slot { own } else { 0 }, minute)
+      ppm = replay.ppm(room, minute + 1)
+      taken.push(Breath { ppm, inherited: ppm - mixing.to_ppm(own) })
     } else {
       taken.push(Breath { ppm: outdoor_ppm, inherited: 0 })
     }

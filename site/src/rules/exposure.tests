@@ -49,3 +49,13 @@ test "one class's first stale minute doesn't round away to nothing" {
   expect exposure.stale_per_child(first, Limits {}) == 0
   expect exposure.stale_per_child(first + 1, Limits {}) == 1
 }
+
+test "rounding doesn't decide whether a minute is inherited" {
+  // From outdoor air, the Bees' wet play would have reached 1,449 ppm by the end of this minute.
+  wet_play = breaths(Replay(:wet, steady), :bees)[251..252]
+  expect tally(wet_play, Limits { stale: 1450 }) is Tally { stale: 1, inherited: 1, .. }
+
+  // The rehearsal would have reached 2,000 ppm by itself.
+  rehearsal = breaths(Replay(:concert, steady), :foxes)[328..329]
+  expect tally(rehearsal, Limits { stale: 2000 }) is Tally { stale: 1, inherited: 0, .. }
+}

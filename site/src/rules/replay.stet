@@ -7,8 +7,9 @@ import ./fan { Airflow }
 import ./mixing { Excess }
 import ./school { Room, room_count }
 
-// The air in each room as a minute begins, and what the fan does during that minute.
-data Frame { excess: List<Excess>, airflow: Airflow } where excess.size == room_count
+// The air in each room as a minute begins, and the breath and fresh air that the minute adds.
+data Frame { excess: List<Excess>, breath: List<Int>, airflow: Airflow }
+  where excess.size == room_count and breath.size == room_count
 
 pub type Replay { pub readonly day: Day, pub readonly design: Design, frames: List<Frame> }
   claim @frames.size == day_length + 1
@@ -25,18 +26,17 @@ pub fn Replay.new(day: Day, design: Design) -> Replay {
 
     readings = excess.map(level => mixing.to_ppm(level))
     airflow = fan.airflow(design, readings, flushed_rooms(day, design, minute))
-    frame = Frame { excess, airflow }
-    excess = frame.next_excess(day, minute)
+    breath = Room.all.map(room => day.crowd(room, minute).breath())
+    frame = Frame { excess, breath, airflow }
+    excess = Room.all.map(room => frame.stir(room, frame.excess[Int(room)]))
     frames.push(frame)
   }
 
   Replay { day, design, frames }
 }
 
-fn Frame.next_excess(self, day: Day, minute: Minute) -> List<Excess> {
-  Room.all.map(room => {
-    mixing.mix(room, @excess[Int(room)], @airflow.supply(room), day.crowd(room, minute).breath())
-  })
+fn Frame.stir(self, room: Room, level: Excess) -> Excess {
+  mixing.mix(room, level, @airflow.supply(room), @breath[Int(room)])
 }
 
 // A flush lasts for a changeover, and clears the rooms that were in use just before it.
@@ -62,6 +62,11 @@ pub fn Replay.excess(self, room: Room, minute: Minute) -> Excess {
 }
 
 pub fn Replay.ppm(self, room: Room, minute: Minute) -> Int { mixing.to_ppm(@excess(room, minute)) }
+
+// Where a minute's breath and fresh air would take a room, had it begun that minute at `level`.
+pub fn Replay.stir(self, room: Room, level: Excess, minute: Minute) -> Excess {
+  @frames[minute].stir(room, level)
+}
 
 // What's left of some part of a room's carbon dioxide, after one minute's fresh air. Every part is
 // diluted alike, which is what lets a reading be traced back to those who breathed it out.
