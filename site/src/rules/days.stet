@@ -106,6 +106,8 @@ pub data Group { class: Class, activity: Activity }
 
 pub fn Day.crowd(self, room: Room, minute: Minute) -> Crowd {
   claim result.groups.map(group => group.class) == @classes_in(:inside(room), minute)
+  claim every group in result.groups { group.activity == @slot_at(group.class, minute).activity }
+  claim result.visitors == @visitors(room, minute)
 
   classes = @classes_in(:inside(room), minute)
   Crowd {
@@ -122,4 +124,37 @@ pub fn Crowd.people(self) -> Int { @children() + @groups.size + @visitors }
 pub fn Crowd.breath(self) -> Int {
   @groups.sum(group => group.class.children * group.activity.child_breath)
     + (@groups.size + @visitors) * school.adult_breath
+}
+
+pub fn Day.breath(self, room: Room, minute: Minute) -> Size {
+  claim result == @breathed_into(room, minute)
+
+  crowd = @crowd(room, minute)
+  spec classes = @classes_in(:inside(room), minute)
+  prove crowd.groups.size == classes.size
+  prove every i in 0..classes.size {
+    crowd.groups[i].class == classes[i]
+      and crowd.groups[i].activity == @slot_at(classes[i], minute).activity
+  }
+
+  prove crowd.groups.sum(group => group.class.children * group.activity.child_breath)
+      + classes.size * school.adult_breath
+    == classes.sum(class => @breathed_by(class, minute))
+  crowd.breath()
+}
+
+// A room gets the breath of its visitors and of the classes that are listed there, and no other.
+pub spec fn Day.breathed_into(self, room: Room, minute: Minute) -> Int {
+  claim result >= 0
+
+  @visitors(room, minute) * school.adult_breath
+    + Class.all
+      .filter(class => @slot_at(class, minute).place == :inside(room))
+      .sum(class => @breathed_by(class, minute))
+}
+
+spec fn Day.breathed_by(self, class: Class, minute: Minute) -> Int {
+  claim result > 0
+
+  class.children * @slot_at(class, minute).activity.child_breath + school.adult_breath
 }

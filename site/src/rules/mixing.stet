@@ -14,12 +14,34 @@ pub fn to_ppm(excess: Excess) -> Int { outdoor_ppm + (excess + 500) / 1000 }
 pub fn mix(room: Room, excess: Excess, supply: Int, breath: Int) -> Excess {
   require supply >= 0 and breath >= 0
 
+  claim result == mixed(room, excess, supply, breath)
+
   // An empty room never gets worse.
   claim if breath == 0 { result <= excess }
 
   room_liters = room.cubic_meters * 1000
   fresh_liters = (supply + room.leak) * 60
   (excess * room_liters + breath * 1_000_000) / (room_liters + fresh_liters)
+}
+
+// The formula on the Assumptions tab, in exact numbers, for claims to use.
+pub spec fn mixed(room: Room, excess: Int, supply: Int, breath: Int) -> Int {
+  require excess >= 0 and supply >= 0 and breath >= 0
+  claim result >= 0
+
+  (1000 * room.cubic_meters * excess + 1_000_000 * breath)
+    / (1000 * room.cubic_meters + 60 * supply + 60 * room.leak)
+}
+
+// All the carbon dioxide is either still there or was carried out, but for less than one part per
+// billion that's lost to rounding.
+pub proof fn nothing_vanishes(room: Room, before: Excess, supply: Size, breath: Size) {
+  spec after = mixed(room, before, supply, breath)
+  spec liters = room.cubic_meters * 1000
+  spec liters_out = (supply + room.leak) * 60
+  claim 0
+    <= before * liters + breath * 1_000_000 - after * (liters + liters_out)
+    < liters + liters_out
 }
 
 pub proof fn more_air_never_hurts(

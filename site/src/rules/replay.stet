@@ -8,13 +8,26 @@ import ./mixing { Excess }
 import ./school { Room, room_count }
 
 // The air in each room as a minute begins, and the breath and fresh air that the minute adds.
-data Frame { excess: List<Excess>, breath: List<Int>, airflow: Airflow }
+data Frame { excess: List<Excess>, breath: List<Size>, airflow: Airflow }
   where excess.size == room_count and breath.size == room_count
 
 pub type Replay { pub readonly day: Day, pub readonly design: Design, frames: List<Frame> }
   claim @frames.size == day_length + 1
   claim every excess in @frames[0].excess { excess == 0 }
   claim every frame in @frames { frame.airflow.delivered <= @design.fan_size }
+  claim every minute in 0..=day_length { @frames[minute].has_breath_of(@day, minute) }
+  claim every minute in 0..day_length { @frames[minute].leads_to(@frames[minute + 1].excess) }
+
+spec fn Frame.has_breath_of(self, day: Day, minute: Minute) -> Bool {
+  every room: Room { @breath[Int(room)] == day.breathed_into(room, minute) }
+}
+
+spec fn Frame.leads_to(self, next: [Excess]) -> Bool {
+  next.size == room_count and every room: Room {
+    next[Int(room)]
+      == mixing.mixed(room, @excess[Int(room)], @airflow.supply(room), @breath[Int(room)])
+  }
+}
 
 pub fn Replay.new(day: Day, design: Design) -> Replay {
   claim result.day == day and result.design == design
@@ -22,17 +35,27 @@ pub fn Replay.new(day: Day, design: Design) -> Replay {
   var frames = List<Frame>()
   var excess: List<Excess> = List.filled(room_count, 0)
   for minute in 0..=day_length {
+    invariant frames.size == minute
     invariant every level in (if minute == 0 { excess } else { frames[0].excess }) { level == 0 }
+    invariant every earlier in 0..minute { frames[earlier].has_breath_of(day, earlier) }
+    invariant every later in 1..minute { frames[later - 1].leads_to(frames[later].excess) }
+    invariant if minute > 0 { frames[minute - 1].leads_to(excess) }
 
     readings = excess.map(level => mixing.to_ppm(level))
     airflow = fan.airflow(design, readings, flushed_rooms(day, design, minute))
-    breath = Room.all.map(room => day.crowd(room, minute).breath())
+    breath = Room.all.map(room => day.breath(room, minute))
     frame = Frame { excess, breath, airflow }
-    excess = Room.all.map(room => frame.stir(room, frame.excess[Int(room)]))
+    excess = frame.next_excess()
     frames.push(frame)
   }
 
   Replay { day, design, frames }
+}
+
+fn Frame.next_excess(self) -> List<Excess> {
+  claim @leads_to(result)
+
+  Room.all.map(room => @stir(room, @excess[Int(room)]))
 }
 
 fn Frame.stir(self, room: Room, level: Excess) -> Excess {
@@ -52,13 +75,26 @@ pub fn Replay.airflow(self, minute: Minute) -> read Airflow {
   @frames[minute].airflow
 }
 
-// Adding up the figures at the nine vents never gives more than the fan can deliver.
+// Adding up the figures at the nine vents gives the fan's own, which is within its size.
 pub proof fn vents_never_exceed_fan(replay: Replay, minute: Minute) {
-  claim Room.all.sum(room => replay.airflow(minute).supply(room)) <= replay.design.fan_size
+  spec vents = Room.all.sum(room => replay.airflow(minute).supply(room))
+  claim vents == replay.airflow(minute).delivered and vents <= replay.design.fan_size
 }
 
 pub fn Replay.excess(self, room: Room, minute: Minute) -> Excess {
   @frames[minute].excess[Int(room)]
+}
+
+// A room's air is mixed from the supply that's shown at its vent, and the breath of whoever is
+// there.
+pub proof fn mixing_uses_the_vents(replay: Replay, room: Room, minute: Minute) {
+  require minute < day_length
+  claim replay.excess(room, minute + 1) == mixing.mixed(
+    room,
+    replay.excess(room, minute),
+    replay.airflow(minute).supply(room),
+    replay.day.breathed_into(room, minute),
+  )
 }
 
 pub fn Replay.ppm(self, room: Room, minute: Minute) -> Int { mixing.to_ppm(@excess(room, minute)) }
@@ -76,6 +112,9 @@ pub fn Replay.dilute(self, room: Room, part: Excess, minute: Minute) -> Excess {
 
 // A room's ppm at every minute of the day.
 pub fn Replay.readings(self, room: Room) -> List<Int> {
+  claim result.size == day_length + 1
+  claim every minute in 0..=day_length { result[minute] == @ppm(room, minute) }
+
   @frames.map(frame => mixing.to_ppm(frame.excess[Int(room)]))
 }
 
