@@ -27,6 +27,7 @@ fn divide(flow: Int, weights: [Int]) -> List<Int> {
   claim result.size == weights.size
   claim result.sum() == if weights.sum() == 0 { 0 } else { flow }
   claim every part in result { part >= 0 }
+  claim every i in 0..weights.size { weights[i] > 0 or result[i] == 0 }
 
   // No part is a whole liter away from its exact proportion.
   claim every i in 0..weights.size {
@@ -67,6 +68,7 @@ fn quiet_supplies(design: Design, readings: [Int]) -> List<Int> {
   require readings.size == room_count
   claim result.size == room_count and result.sum() <= quiet_flow(design)
   claim every supply in result { supply >= 0 }
+  claim every i in 0..room_count { design.shares[i] > 0 or result[i] == 0 }
 
   scheduled = schedule(design)
   if not design.has_sensors { return scheduled }
@@ -87,6 +89,18 @@ pub fn airflow(design: Design, readings: [Int], flushed: [Room]) -> Airflow {
 
   // Flushing one room never takes air away from another.
   claim every i in 0..room_count { result.supplies[i] >= quiet_supplies(design, readings)[i] }
+
+  // It runs the fan flat out, and the extra goes to the flushed rooms alone.
+  claim every room in flushed {
+    design.share(room) == 0 or result.delivered == design.fan_size
+  }
+
+  claim every room: Room {
+    flushed.has(room) or result.supply(room) == quiet_supplies(design, readings)[Int(room)]
+  }
+
+  // A room that's shut off gets nothing.
+  claim every room: Room { design.share(room) > 0 or result.supply(room) == 0 }
 
   usual = quiet_supplies(design, readings)
   weights: List<Int> =

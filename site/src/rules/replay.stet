@@ -16,13 +16,32 @@ pub type Replay { pub readonly day: Day, pub readonly design: Design, frames: Li
   claim every excess in @frames[0].excess { excess == 0 }
   claim every frame in @frames { frame.airflow.delivered <= @design.fan_size }
   claim every minute in 0..=day_length { @frames[minute].has_breath_of(@day, minute) }
+  claim every minute in 0..=day_length { @frames[minute].runs_fan_of(@day, @design, minute) }
   claim every minute in 0..day_length { @frames[minute].leads_to(@frames[minute + 1].excess) }
 
 spec fn Frame.has_breath_of(self, day: Day, minute: Minute) -> Bool {
+  opaque
+
   every room: Room { @breath[Int(room)] == day.breathed_into(room, minute) }
 }
 
+// The fan is flat out during a flush and quiet otherwise, and a room that's shut off gets nothing.
+spec fn Frame.runs_fan_of(self, day: Day, design: Design, minute: Minute) -> Bool {
+  opaque
+
+  is_flushing = any room: Room { is_due_a_flush(day, design, room, minute) }
+  is_right_speed = if is_flushing {
+    @airflow.delivered == design.fan_size
+  } else {
+    @airflow.delivered <= fan.quiet_flow(design)
+  }
+
+  is_right_speed and every room: Room { design.share(room) > 0 or @airflow.supply(room) == 0 }
+}
+
 spec fn Frame.leads_to(self, next: [Excess]) -> Bool {
+  opaque
+
   next.size == room_count and every room: Room {
     next[Int(room)]
       == mixing.mixed(room, @excess[Int(room)], @airflow.supply(room), @breath[Int(room)])
@@ -38,18 +57,26 @@ pub fn Replay.new(day: Day, design: Design) -> Replay {
     invariant frames.size == minute
     invariant every level in (if minute == 0 { excess } else { frames[0].excess }) { level == 0 }
     invariant every earlier in 0..minute { frames[earlier].has_breath_of(day, earlier) }
+    invariant every earlier in 0..minute { frames[earlier].runs_fan_of(day, design, earlier) }
     invariant every later in 1..minute { frames[later - 1].leads_to(frames[later].excess) }
     invariant if minute > 0 { frames[minute - 1].leads_to(excess) }
 
-    readings = excess.map(level => mixing.to_ppm(level))
-    airflow = fan.airflow(design, readings, flushed_rooms(day, design, minute))
-    breath = Room.all.map(room => day.breath(room, minute))
-    frame = Frame { excess, breath, airflow }
+    frame = Frame(day, design, minute, excess)
     excess = frame.next_excess()
     frames.push(frame)
   }
 
   Replay { day, design, frames }
+}
+
+fn Frame.new(day: Day, design: Design, minute: Minute, take excess: List<Excess>) -> Frame {
+  claim result.excess == old excess and result.airflow.delivered <= design.fan_size
+  claim result.has_breath_of(day, minute) and result.runs_fan_of(day, design, minute)
+
+  flushed = flushed_rooms(day, design, minute)
+  prove if flushed.size > 0 { is_due_a_flush(day, design, flushed[0], minute) }
+  airflow = fan.airflow(design, excess.map(level => mixing.to_ppm(level)), flushed)
+  Frame { excess, breath: Room.all.map(room => day.breath(room, minute)), airflow }
 }
 
 fn Frame.next_excess(self) -> List<Excess> {
@@ -64,9 +91,20 @@ fn Frame.stir(self, room: Room, level: Excess) -> Excess {
 
 // A flush lasts for a changeover, and clears the rooms that were in use just before it.
 fn flushed_rooms(day: Day, design: Design, minute: Minute) -> List<Room> {
+  claim every room: Room {
+    result.has(room) == is_due_a_flush(day, design, room, minute)
+  }
+
   if not design.has_flush or bells.changing_to(minute) is none { return [] }
   ended = bells.session_at(minute)
   Room.all.filter(room => design.share(room) > 0 and day.crowd(room, ended.start).people() > 0)
+}
+
+spec fn is_due_a_flush(day: Day, design: Design, room: Room, minute: Minute) -> Bool {
+  design.has_flush
+    and bells.changing_to(minute) is not none
+    and design.share(room) > 0
+    and day.crowd(room, bells.session_at(minute).start).people() > 0
 }
 
 pub fn Replay.airflow(self, minute: Minute) -> read Airflow {
@@ -119,7 +157,19 @@ pub fn Replay.readings(self, room: Room) -> List<Int> {
 }
 
 pub fn Replay.flushed_rooms(self, minute: Minute) -> List<Room> {
-  flushed_rooms(@day, @design, minute)
+  // The page never reports a flush that isn't running, or one in a room that's shut off.
+  claim result.is_empty() == (@airflow(minute).delivered < @design.fan_size)
+  claim every room in result { @design.share(room) > 0 }
+
+  prove @frames[minute].runs_fan_of(@day, @design, minute)
+  prove fan.quiet_flow(@design) < @design.fan_size
+  flushed = flushed_rooms(@day, @design, minute)
+  prove if flushed.is_empty() {
+    every room: Room { not is_due_a_flush(@day, @design, room, minute) }
+  }
+
+  prove if flushed.size > 0 { is_due_a_flush(@day, @design, flushed[0], minute) }
+  flushed
 }
 
 pub table Side | label: Str | letter: Str {

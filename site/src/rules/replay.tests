@@ -54,3 +54,12 @@ test "all the breath in a room is either still there or was carried out" (
     expect 0 <= lost < room_liters + liters_out
   }
 }
+
+test "a room that's shut off isn't flushed, and the fan doesn't speed up for it" {
+  replay = Replay(:fine, Design { ..steady, has_flush: true }.with_share(:hall, 0))
+  expect replay.flushed_rooms(145) == [:english, :math, :history, :science, :music]
+  expect replay.airflow(145).supply(:hall) == 0 and replay.airflow(145).delivered == 2000
+
+  // Only the hall was used at lunch.
+  expect replay.flushed_rooms(255).is_empty() and replay.airflow(255).delivered == 1200
+}

@@ -76,3 +76,15 @@ test "shutting off every room stops the fan" {
   expect tab.is_visible("Every room is shut off, so the fan delivers nothing.")
   expect totals_of_a(tab)[1..] == ["0.0 kWh", "0.0 kWh"]
 }
+
+test "no flush is reported for a room that's shut off" {
+  (share, is_flushed) = each(("1", true), ("0", false))
+  tab = open_at_end_of_day()
+  tab.click("Fine day")
+  tab.click("Flush between lessons in Design A")
+  tab.type("Share for Hall in Design A", share)
+  tab.type("Time of day", "258")
+  expect tab.is_visible("Flushing now") == is_flushed
+  tab.press_in("Explain Hall under Design A", "enter")
+  expect tab.has_text(css("dialog"), "Flushed for") == is_flushed
+}
