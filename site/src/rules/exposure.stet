@@ -3,8 +3,8 @@ import ./bells { Minute, day_length }
 import ./days { Day }
 import ./limits { Limits }
 import ./mixing { Excess, outdoor_ppm }
-import ./replay { Replay }
-import ./school { Class, Slot }
+import ./replay { Replay, fresh_start_helps }
+import ./school { Class, Room, Slot }
 import ./spells { Spell, spells }
 
 // The air in one minute. `inherited` is how many of its ppm were left by whatever happened in the
@@ -20,6 +20,9 @@ pub fn stays(day: Day, class: Class) -> List<Spell<Slot>> {
 pub fn breaths(replay: Replay, class: Class) -> List<Breath> {
   claim result.size == day_length
   claim every minute in 0..day_length { result[minute].ppm == air_around(replay, class, minute) }
+  claim every minute in 0..day_length {
+    result[minute].ppm - result[minute].inherited == air_after_fresh_start(replay, class, minute)
+  }
 
   var taken = List<Breath>()
   var last_slot: Slot? = none
@@ -27,9 +30,29 @@ pub fn breaths(replay: Replay, class: Class) -> List<Breath> {
   // What the room would hold if the stay had begun with outdoor air.
   var own: Excess = 0
   for minute in 0..day_length {
+    invariant taken.size == minute
+    invariant every earlier in 0..minute {
+      taken[earlier].ppm == air_around(replay, class, earlier)
+    }
+
+    invariant every earlier in 0..minute {
+      taken[earlier].ppm - taken[earlier].inherited == air_after_fresh_start(replay, class, earlier)
+    }
+
+    invariant if minute == 0 {
+      last_slot is none
+    } else {
+      last_slot == replay.day.slot_at(class, minute - 1)
+    }
+
+    invariant if minute > 0 and replay.day.slot_at(class, minute - 1).place is :inside(room) {
+      own == replay.excess_since(room, stay_start(replay.day, class, minute - 1), minute)
+    }
+
     slot = replay.day.slot_at(class, minute)
     if slot.place is :inside(room) {
       own = replay.stir(room, if last_slot == slot { own } else { 0 }, minute)
+      prove own == replay.excess_since(room, stay_start(replay.day, class, minute), minute + 1)
       ppm = replay.ppm(room, minute + 1)
       taken.push(Breath { ppm, inherited: ppm - mixing.to_ppm(own) })
     } else {
@@ -46,9 +69,41 @@ spec fn air_around(replay: Replay, class: Class, minute: Minute) -> Int {
   require minute < day_length
 
   match replay.day.slot_at(class, minute).place {
-    :inside(room) => replay.ppm(room, minute + 1)
+    :inside(room) => mixing.nearest_ppm(replay.excess(room, minute + 1))
     :playground | :away => outdoor_ppm
   }
+}
+
+// When the class began what it's doing in this minute.
+spec fn stay_start(day: Day, class: Class, minute: Minute) -> Minute {
+  claim result <= minute
+  claim every since in result..minute { day.slot_at(class, since) == day.slot_at(class, minute) }
+  claim result == 0 or day.slot_at(class, result - 1) != day.slot_at(class, minute)
+
+  if minute == 0 or day.slot_at(class, minute - 1) != day.slot_at(class, minute) { return minute }
+  stay_start(day, class, minute - 1)
+}
+
+// What `air_around` would be, had the class's stay begun with outdoor air.
+spec fn air_after_fresh_start(replay: Replay, class: Class, minute: Minute) -> Int {
+  require minute < day_length
+
+  :inside(room) = replay.day.slot_at(class, minute).place else return outdoor_ppm
+  excess = replay.excess_since(room, stay_start(replay.day, class, minute), minute + 1)
+  mixing.nearest_ppm(excess)
+}
+
+// The lesson before is never blamed for more than is in the air, or if it left the room fresh.
+pub proof fn no_false_blame(replay: Replay, class: Class, minute: Minute, room: Room) {
+  require minute < day_length and replay.day.slot_at(class, minute).place == :inside(room)
+
+  spec start = stay_start(replay.day, class, minute)
+  spec ppm = air_around(replay, class, minute)
+  spec inherited = ppm - air_after_fresh_start(replay, class, minute)
+  claim 0 <= inherited <= ppm - outdoor_ppm
+  claim if replay.excess(room, start) == 0 { inherited == 0 }
+
+  fresh_start_helps(replay, room, start, minute + 1)
 }
 
 // Minutes in each kind of air. `inherited` counts the stale ones that wouldn't have been stale if
@@ -58,6 +113,9 @@ pub data Tally { fresh: Int, stuffy: Int, stale: Int, inherited: Int }
 pub fn tally(taken: [Breath], limits: Limits) -> Tally {
   claim result.stale == taken.count(breath => breath.ppm >= limits.stale)
   claim result.fresh + result.stuffy + result.stale == taken.size
+  claim result.fresh == taken.count(breath => breath.ppm < limits.stuffy)
+  claim result.inherited
+    == taken.count(breath => breath.ppm - breath.inherited < limits.stale <= breath.ppm)
   claim 0 <= result.inherited <= result.stale
 
   var total = Tally { fresh: 0, stuffy: 0, stale: 0, inherited: 0 }

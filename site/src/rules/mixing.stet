@@ -7,7 +7,18 @@ pub const outdoor_ppm = 420
 // Carbon dioxide above the outdoor level, in parts per billion.
 pub type Excess = Int where it >= 0
 
-pub fn to_ppm(excess: Excess) -> Int { outdoor_ppm + (excess + 500) / 1000 }
+pub fn to_ppm(excess: Excess) -> Int {
+  claim result == nearest_ppm(excess)
+
+  outdoor_ppm + (excess + 500) / 1000
+}
+
+pub spec fn nearest_ppm(excess: Int) -> Int {
+  require excess >= 0
+  claim ((result - outdoor_ppm) * 1000 - excess).abs() <= 500
+
+  outdoor_ppm + (excess + 500) / 1000
+}
 
 // Stirs in a minute's breath and fresh air, and lets as much of the mixture out again. `supply` is
 // in liters a second, and `breath` in milliliters.
@@ -42,6 +53,12 @@ pub proof fn nothing_vanishes(room: Room, before: Excess, supply: Size, breath: 
   claim 0
     <= before * liters + breath * 1_000_000 - after * (liters + liters_out)
     < liters + liters_out
+}
+
+// Of two starting levels, the lower stays lower, and they only draw closer.
+pub proof fn a_gap_never_grows(room: Room, low: Int, high: Int, supply: Int, breath: Int) {
+  require 0 <= low <= high and supply >= 0 and breath >= 0
+  claim 0 <= mixed(room, high, supply, breath) - mixed(room, low, supply, breath) <= high - low
 }
 
 pub proof fn more_air_never_hurts(

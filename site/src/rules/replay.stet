@@ -86,6 +86,8 @@ fn Frame.next_excess(self) -> List<Excess> {
 }
 
 fn Frame.stir(self, room: Room, level: Excess) -> Excess {
+  claim result == mixing.mixed(room, level, @airflow.supply(room), @breath[Int(room)])
+
   mixing.mix(room, level, @airflow.supply(room), @breath[Int(room)])
 }
 
@@ -123,23 +125,60 @@ pub fn Replay.excess(self, room: Room, minute: Minute) -> Excess {
   @frames[minute].excess[Int(room)]
 }
 
-// A room's air is mixed from the supply that's shown at its vent, and the breath of whoever is
-// there.
-pub proof fn mixing_uses_the_vents(replay: Replay, room: Room, minute: Minute) {
-  require minute < day_length
-  claim replay.excess(room, minute + 1) == mixing.mixed(
-    room,
-    replay.excess(room, minute),
-    replay.airflow(minute).supply(room),
-    replay.day.breathed_into(room, minute),
-  )
-}
-
 pub fn Replay.ppm(self, room: Room, minute: Minute) -> Int { mixing.to_ppm(@excess(room, minute)) }
 
 // Where a minute's breath and fresh air would take a room, had it begun that minute at `level`.
 pub fn Replay.stir(self, room: Room, level: Excess, minute: Minute) -> Excess {
+  claim result == @stirred(room, level, minute)
+
+  prove @frames[minute].breath[Int(room)] == @day.breathed_into(room, minute)
   @frames[minute].stir(room, level)
+}
+
+// A room is mixed with the supply that's shown at its vent, and the breath of whoever is there.
+pub spec fn Replay.stirred(self, room: Room, level: Int, minute: Minute) -> Int {
+  opaque
+
+  require level >= 0
+  claim result >= 0
+
+  mixing.mixed(room, level, @airflow(minute).supply(room), @day.breathed_into(room, minute))
+}
+
+pub proof fn mixing_uses_the_vents(replay: Replay, room: Room, minute: Minute) {
+  require minute < day_length
+  claim replay.excess(room, minute + 1) == replay.stirred(room, replay.excess(room, minute), minute)
+
+  prove replay.frames[minute].leads_to(replay.frames[minute + 1].excess)
+  prove replay.frames[minute].breath[Int(room)] == replay.day.breathed_into(room, minute)
+}
+
+// What a room would hold at `end`, with the same airflow and people, had it held outdoor air at
+// `start`.
+pub spec fn Replay.excess_since(self, room: Room, start: Minute, end: Minute) -> Int {
+  claim result >= 0
+
+  if end <= start { 0 } else { @stirred(room, @excess_since(room, start, end - 1), end - 1) }
+}
+
+// A fresh start never hurts, and never saves more than was in the room.
+pub proof fn fresh_start_helps(replay: Replay, room: Room, start: Minute, end: Minute) {
+  require start <= end
+
+  spec saved = replay.excess(room, end) - replay.excess_since(room, start, end)
+  claim 0 <= saved <= replay.excess(room, start)
+
+  if start < end {
+    fresh_start_helps(replay, room, start, end - 1)
+    mixing_uses_the_vents(replay, room, end - 1)
+    mixing.a_gap_never_grows(
+      room,
+      replay.excess_since(room, start, end - 1),
+      replay.excess(room, end - 1),
+      replay.airflow(end - 1).supply(room),
+      replay.day.breathed_into(room, end - 1),
+    )
+  }
 }
 
 // What's left of some part of a room's carbon dioxide, after one minute's fresh air. Every part is
