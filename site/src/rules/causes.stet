@@ -14,6 +14,11 @@ pub data Event { key start: Minute, end: Minute, crowd: Crowd, ppm: Int }
 pub fn events_behind(replay: Replay, room: Room, minute: Minute) -> List<Event> {
   claim outdoor_ppm + result.sum(event => event.ppm) == replay.ppm(room, minute)
 
+  // An event names those who were in the room, in each of its minutes.
+  claim every event in result {
+    every during in event.start..event.end { replay.day.crowd(room, during) == event.crowd }
+  }
+
   crowds = spells(List.filled_by(minute, earlier => replay.day.crowd(room, earlier)))
   var events = List<Event>(), explained = outdoor_ppm
   for at, spell in crowds {

@@ -2,6 +2,7 @@
 import ./bells { Minute }
 import ./design { Design }
 import ./replay { Replay }
+import ./days { Day }
 
 pub const indoor_celsius = 20
 pub const recovered_percent = 75
@@ -24,6 +25,16 @@ fn fan_watts(design: Design, flow: Int) -> Int {
 fn heat_watts(design: Design, flow: Int, outdoor_celsius: Int) -> Int {
   percent = if design.has_heat_recovery { 100 - recovered_percent } else { 100 }
   flow * 12 * (indoor_celsius - outdoor_celsius) * percent / 1000
+}
+
+// Moving more air never looks cheaper, and a fan that's stopped costs nothing.
+pub proof fn more_air_costs_more(design: Design, day: Day, less: u16, more: u16) {
+  require less <= more
+  claim 0 == fan_watts(design, 0) <= fan_watts(design, less) <= fan_watts(design, more)
+  claim 0
+    == heat_watts(design, 0, day.celsius)
+    <= heat_watts(design, less, day.celsius)
+    <= heat_watts(design, more, day.celsius)
 }
 
 pub data Energy { fan_watt_hours: Int, heat_watt_hours: Int }

@@ -135,8 +135,11 @@ pub fn tally(taken: [Breath], limits: Limits) -> Tally {
 
 // What every class breathes, in the order of `Class.all`.
 pub type Exposure { by_class: List<List<Breath>> }
+  claim @by_class.size == Class.all.size and every taken in @by_class { taken.size == day_length }
 
 pub fn Exposure.new(replay: Replay) -> Exposure {
+  claim every class: Class { result.of_class(class) == breaths(replay, class) }
+
   Exposure { by_class: Class.all.map(class => breaths(replay, class)) }
 }
 
@@ -145,6 +148,13 @@ pub fn Exposure.of_class(self, class: Class) -> [Breath] { @by_class[Int(class)]
 // The minutes of stale air that the average child has had. It's rounded, but is only 0 if no child
 // has had any.
 pub fn Exposure.stale_per_child(self, until: Minute, limits: Limits) -> Int {
+  spec total = Class.all.sum(
+    class => class.children * @of_class(class)[..until].count(breath => breath.ppm >= limits.stale)
+  )
+  claim (result == 0) == (total == 0)
+  claim (result * school.roll - total).abs() * 2 <= school.roll
+    or (result == 1 and total < school.roll)
+
   child_minutes =
     Class.all.sum(class => class.children * tally(@of_class(class)[..until], limits).stale)
   if child_minutes == 0 { 0 } else { max(1, (child_minutes + school.roll / 2) / school.roll) }

@@ -4,6 +4,15 @@ pub data Spell<T> { key start: Size, end: Size, value: T }
 // Groups a value for each minute into spells.
 pub fn spells<T: Equal + Copy + Owned>(values: [T]) -> List<Spell<T>> {
   claim result.last()?.end == if values.is_empty() { none } else { values.size }
+  claim every i in 0..result.size {
+    result[i].start == if i == 0 { 0 } else { result[i - 1].end }
+  }
+
+  claim every spell in result { spell.start < spell.end <= values.size }
+  claim every spell in result { identical(spell.value, values[spell.start]) }
+  claim every spell in result {
+    every at in spell.start + 1..spell.end { values[at] == spell.value }
+  }
 
   var found = List<Spell<T>>()
   var start: Size = 0
