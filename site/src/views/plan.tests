@@ -1,4 +1,9 @@
-import test_tabs { css, open_tab, wait }
+import test_tabs { BrowserTab, css, open_tab, wait }
+import ../rules/days { Day }
+import ../rules/model
+import ../rules/school { Class }
+import ./movement { is_in }
+import ./scene { Scene, attribute, numbers, open_scene, unusual }
 
 with test_tabs
 
@@ -77,4 +82,92 @@ test "the parents are drawn while the concert lasts" {
   tab.type("Time of day", "360")
   dots = tab.attribute(css(".side-a .visitors .bodies"), "d") else ""
   expect dots.bytes.count(byte => byte == 'M') == 120
+}
+
+fn expect_air(tab: BrowserTab, scene: Scene, side: Side) {
+  (plan, plain, now) = (".plan.side-{side.name}", scene.model(side), scene.minute)
+  expect numbers(tab, "{plan} .reading") == Room.all.map(room => plain.ppm(room, now))
+  for room in Room.all {
+    word = model.word(plain.ppm(room, now), scene.limits)
+    expect tab.count(css("{plan} .room-{room.name} .face.{word}")) == 1
+    expect color_word(attribute(tab, "{plan} .floor.room-{room.name}", "fill")) == word
+  }
+
+  vents = numbers(tab, "{plan} .supply")
+  expect vents == plain.supplies[now] and vents.sum() <= plain.design.fan_size
+  expect tab.texts(css("{plan} .totals dd")) == [
+    "{plain.stale_per_child(scene.limits, until: now)} min a child",
+    model.kwh(plain.fan_watt_hours(until: now)),
+    model.kwh(plain.heat_watt_hours(until: now)),
+    "{vents.sum().with_commas()} L/s",
+  ]
+  expect tab.has_text(css("{plan} .totals"), "Flushing now")
+    == Room.all.any(room => plain.is_flushed(room, now))
+}
+
+fn color_word(fill: Str) -> Text {
+  hue = fill.replace("hsl(", "").cut(' ').0.to_int() else panic("no hue in {fill}")
+  if hue >= 120 { "fresh" } else if hue >= 35 { "stuffy" } else { "stale" }
+}
+
+fn point_of(x: Str, y: Str) -> layout.Point {
+  layout.point(x.to_float() else panic("no x"), y.to_float() else panic("no y"))
+}
+
+pub fn mascot_at(tab: BrowserTab, selector: Str) -> layout.Point {
+  point_of(attribute(tab, selector, "x"), attribute(tab, selector, "y"))
+}
+
+// Each dot is written as "M12.5 40.0h0".
+fn dots_at(tab: BrowserTab, selector: Str) -> List<layout.Point> {
+  var points = List<layout.Point>()
+  for dot in attribute(tab, selector, "d").replace("h0", "").split('M') {
+    if dot.cut(' ') is (x, some(y)) { points.push(point_of(x, y)) }
+  }
+
+  points
+}
+
+fn expect_people(tab: BrowserTab, scene: Scene, side: Side) {
+  plan = ".plan.side-{side.name}"
+  expect tab.count(css("{plan} .flock")) == Class.all.size
+  for class in Class.all {
+    children = dots_at(tab, "{plan} .class-{class.name} .bodies")
+    expect children.size == class.children
+
+    slot = model.whereabouts(scene.day, class, scene.minute)
+    if slot.activity == :walking {
+      // movement.tests checks the way that they go.
+      for child, at in children {
+        due = movement.position(scene.day, class, child, F64(scene.minute))
+        expect (at.x - due.x).hypot(at.y - due.y) < 0.1
+      }
+    } else {
+      expect children.all(at => is_in(slot.place, at))
+      expect is_in(slot.place, mascot_at(tab, "{plan} .class-{class.name} .mascot"))
+    }
+  }
+
+  parents = dots_at(tab, "{plan} .visitors .bodies")
+  expect parents.size == scene.day.visitors(:hall, scene.minute)
+  expect parents.all(at => is_in(:inside(:hall), at))
+}
+
+pub fn expect_plans(tab: BrowserTab, scene: Scene) {
+  for side in Side.all {
+    expect_air(tab, scene, side)
+    expect_people(tab, scene, side)
+  }
+}
+
+test "on every day, the plans show the model's air, vents, totals and people" {
+  set_time_limit(240s)
+  scene = unusual(each(Day.all))
+  tab = open_scene(scene, :assumptions)
+
+  // These go back and forth among lessons, flushes, break, lunch and both ends of the day.
+  for minute in [372, 60, 87, 420, 155, 240, 257, 0] {
+    tab.type("Time of day", "{minute}")
+    expect_plans(tab, Scene { ..scene, minute })
+  }
 }

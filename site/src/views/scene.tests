@@ -1,0 +1,88 @@
+// A scene is all that someone has chosen on the page. A test sets one up by the page's controls,
+// and then compares what's shown with what the plain model says of that scene.
+import test_tabs { BrowserTab, css, open_tab }
+import ../focus { Topic }
+import ../rules/bells { Minute }
+import ../rules/days { Day }
+import ../rules/design { Design }
+import ../rules/limits { Limits }
+import ../rules/model { Model }
+import ../rules/replay { Side }
+import ../rules/school { Class, Room }
+
+// The defaults are how the page opens.
+pub data Scene {
+  day: Day = :wet,
+  designs: [Design; 2] = [Design { fan_size: 2000 }, Design { fan_size: 2400, has_sensors: true }],
+  limits: Limits = Limits {},
+  followed: Class = :whales,
+  minute: Minute = 284,
+}
+
+pub fn Scene.model(self, side: Side) -> Model { Model(@day, @designs[Int(side)]) }
+
+// Nothing here is as the page opens, and the designs differ in every room. So a view that reads a
+// default, or the wrong side, shows a different figure.
+pub fn unusual(day: Day) -> Scene {
+  Scene {
+    day,
+    designs: [
+      Design {
+        fan_size: 2600,
+        shares: [14, 7, 0, 12, 5, 18, 9, 30, 3],
+        has_flush: true,
+        has_heat_recovery: true,
+      },
+      Design {
+        fan_size: 1500,
+        shares: [6, 16, 11, 9, 13, 4, 20, 45, 1],
+        has_flush: true,
+        has_sensors: true,
+      },
+    ],
+    limits: Limits { stuffy: 800, stale: 1250 },
+    followed: :frogs,
+    minute: 372,
+  }
+}
+
+// The day, thresholds and time are set once the topic is open, so its views have to follow them.
+pub fn open_scene(scene: Scene, topic: Topic) -> BrowserTab {
+  tab = open_tab("/")
+  tab.click("Change the designs")
+  for side in Side.all { set_design(tab, side, scene.designs[Int(side)]) }
+
+  tab.click(Topic.follow.label)
+  tab.click(scene.followed.label)
+  tab.click(topic.label)
+  tab.click(scene.day.label)
+  tab.type("Stuffy threshold", "{scene.limits.stuffy}")
+  tab.type("Stale threshold", "{scene.limits.stale}")
+  tab.type("Time of day", "{scene.minute}")
+  tab
+}
+
+pub fn set_design(tab: BrowserTab, side: Side, design: Design) {
+  tab.type("Fan size in {side.label}", "{design.fan_size}")
+  for room in Room.all {
+    tab.type("Share for {room.label} in {side.label}", "{design.shares[Int(room)]}")
+  }
+
+  for (name, is_on) in [
+    ("Flush between lessons", design.has_flush),
+    ("CO₂ sensors", design.has_sensors),
+    ("Heat recovery", design.has_heat_recovery),
+  ] {
+    if tab.is_checked("{name} in {side.label}") != is_on { tab.click("{name} in {side.label}") }
+  }
+}
+
+pub fn attribute(tab: BrowserTab, selector: Str, name: Str) -> Text {
+  tab.attribute(css(selector), name) else panic("{selector} has no {name}")
+}
+
+// The number that each element's text starts with, as in "1,200 L/s".
+pub fn numbers(tab: BrowserTab, selector: Str) -> List<Int> {
+  tab.texts(css(selector))
+    .map(text => text.cut(' ').0.replace(",", "").to_int() else panic("no number in {text}"))
+}
