@@ -86,6 +86,10 @@ fn reading(level: Int) -> Int { 420 + rounded(level, 1000) }
 
 pub fn Model.ppm(self, room: Room, minute: Int) -> Int { reading(@level(room, minute)) }
 
+pub fn Model.readings(self, room: Room) -> List<Int> {
+  List.filled_by(421, minute => @ppm(room, minute))
+}
+
 pub fn Model.is_flushed(self, room: Room, minute: Int) -> Bool {
   (ended, _) = changeover(minute) else return false
   was_used = @breathed[ended.end - 1][Int(room)] > 0

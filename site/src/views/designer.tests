@@ -1,5 +1,7 @@
 // To work these figures out again, see rules/model.tests.
 import test_tabs { BrowserTab, css, open_tab, role, wait }
+import ../rules/model { Model }
+import ./scene { Scene, numbers, open_scene, unusual }
 
 with test_tabs
 
@@ -87,4 +89,36 @@ test "no flush is reported for a room that's shut off" {
   expect tab.is_visible("Flushing now") == is_flushed
   tab.press_in("Explain Hall under Design A", "enter")
   expect tab.has_text(css("dialog"), "Flushed for") == is_flushed
+}
+
+pub fn expect_designers(tab: BrowserTab, scene: Scene) {
+  for side in Side.all {
+    (panel, plain) = (".designer.side-{side.name}", scene.model(side))
+    scheduled = Model(scene.day, Design { ..plain.design, has_sensors: false }).supplies[0]
+    expect numbers(tab, "{panel} .damper .flow-rate") == scheduled
+    for room in Room.all {
+      stale = plain.readings(room)[1..].count(ppm => ppm >= scene.limits.stale)
+      expect tab.attribute(css("{panel} .room-{room.name} svg"), "aria-label")
+        == "{room.label} is stale for {stale} min"
+    }
+  }
+}
+
+test "the schedules and the strips beside them follow the chosen day, designs and thresholds" {
+  set_time_limit(120s)
+  scene = unusual(:concert)
+  tab = open_scene(scene, :designs)
+  expect_designers(tab, scene)
+
+  strip = ".designer.side-b .room-hall rect"
+  var drawn = List<Text>()
+  for number in 1..=tab.count(css(strip)) {
+    piece = css("{strip}:nth-of-type({number})")
+    expect tab.attribute(piece, "x") == "{drawn.size}"
+    classes = tab.attribute(piece, "class") else ""
+    word = ["fresh", "stuffy", "stale"].first_where(name => classes.contains(name)) else "no color"
+    drawn.grow_by(tab.attribute(piece, "width")?.to_int() else panic("no width"), word)
+  }
+
+  expect drawn == scene.model(:b).readings(:hall)[1..].map(ppm => model.word(ppm, scene.limits))
 }

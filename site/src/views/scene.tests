@@ -86,3 +86,15 @@ pub fn numbers(tab: BrowserTab, selector: Str) -> List<Int> {
   tab.texts(css(selector))
     .map(text => text.cut(' ').0.replace(",", "").to_int() else panic("no number in {text}"))
 }
+
+// The heights along a chart's path, whose points are written as "85,1539".
+pub fn heights(tab: BrowserTab, selector: Str) -> List<Int> {
+  var found = List<Int>()
+  for word in attribute(tab, selector, "d").words() {
+    (minute, some(ppm)) = word.cut(',') else continue
+    expect minute.to_int() == found.size
+    found.push(ppm.to_int() else panic("no height in {word}"))
+  }
+
+  found
+}

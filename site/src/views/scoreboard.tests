@@ -1,5 +1,8 @@
 // To work these figures out again, see rules/model.tests.
-import test_tabs { css, open_tab }
+import test_tabs { BrowserTab, css, open_tab }
+import ../rules/days { Day }
+import ../rules/model
+import ./scene { Scene, open_scene, unusual }
 
 with test_tabs
 
@@ -43,4 +46,35 @@ test "every day is compared, and any of them can be shown" {
   tab.click("Show Concert")
   expect tab.has_text(css(".story"), "120 parents")
   expect tab.texts(css(".measure-stale .amount")) == ["151 min", "50 min"]
+}
+
+// Stale air, fan energy and heat lost, each under A and then B.
+fn results(scene: Scene) -> List<Text> {
+  both = [scene.model(:a), scene.model(:b)]
+  both.map(plain => "{plain.stale_per_child(scene.limits)} min")
+    + both.map(plain => model.kwh(plain.fan_watt_hours()))
+    + both.map(plain => model.kwh(plain.heat_watt_hours()))
+}
+
+pub fn expect_scoreboard(tab: BrowserTab, scene: Scene) {
+  expect tab.texts(css(".scoreboard .amount")) == results(scene)
+  expect tab.has_text(css(".verdict"), "{scene.day.label}, all day")
+}
+
+pub fn expect_all_days(tab: BrowserTab, scene: Scene) {
+  var cells = List<Text>()
+  for day in Day.all {
+    cells.push(day.label)
+    cells += results(Scene { ..scene, day })
+  }
+
+  expect tab.texts(css(".all-days td")) == cells
+}
+
+test "the scoreboard and every day's results follow the chosen designs and thresholds" {
+  set_time_limit(120s)
+  scene = unusual(:exams)
+  tab = open_scene(scene, :days)
+  expect_scoreboard(tab, scene)
+  expect_all_days(tab, scene)
 }
