@@ -1,4 +1,5 @@
 import test_tabs { css, open_tab, wait }
+import ./scene { heights, numbers, open_scene, unusual }
 
 with test_tabs
 
@@ -73,4 +74,30 @@ test "an explanation says what held the sensors back" {
     expect tab.texts(css(".cause p"))[0].ends_with(reason)
     tab.click("Close")
   }
+}
+
+test "an explanation follows the chosen day, design and thresholds" {
+  set_time_limit(120s)
+  scene = unusual(:exams)
+  (a, b) = (scene.model(:a), scene.model(:b))
+  tab = open_scene(scene, :assumptions)
+  tab.press_in("Explain Math under Design B", "enter")
+  expect numbers(tab, "dialog .pill") == [a.ppm(:math, 372), b.ppm(:math, 372)]
+  expect numbers(tab, ".cause .part").sum() == b.ppm(:math, 372)
+
+  // The Frogs came in at 14:20, and the layer under theirs is what was there before.
+  before = List.filled_by(421, minute => b.ppm_if_emptied(:math, 350, minute))
+  expect numbers(tab, ".cause .part")[0] == b.ppm(:math, 372) - before[372]
+  expect heights(tab, "dialog .curve") == b.readings(:math)
+  expect heights(tab, "path.layer-1") == before
+  expect tab.texts(css(".gap"))[0]
+    == "Empty for 5 min, going from {b.ppm(:math, 345).with_commas()} to "
+      + "{b.ppm(:math, 350).with_commas()} ppm. Flushed for 5 min."
+
+  each_person = F64(b.supplies[350..372].sum(rooms => rooms[1])) / 22.0 / 27.0
+  expect tab.texts(css(".cause p"))[0]
+    .starts_with("From 14:20: 27 people for 22 min, with {each_person.to_fixed(1)} L/s")
+
+  // This reading would only be stuffy by the default thresholds.
+  expect 1250 <= a.ppm(:math, 372) < 1500 and tab.count(css("dialog .side-a .pill.stale")) == 1
 }

@@ -1,5 +1,10 @@
 // To work these figures out again, see rules/model.tests.
-import test_tabs { css, open_tab }
+import test_tabs { BrowserTab, css, open_tab }
+import ../rules/days { Day }
+import ../rules/model
+import ./movement { is_in }
+import ./plan { mascot_at }
+import ./scene { Scene, heights, open_scene, unusual }
 
 with test_tabs
 
@@ -75,4 +80,69 @@ test "the chart's bands and the timetable follow the thresholds" {
   }
 
   expect tab.texts(css(".timetable td")).last() == "40 min, 11 inherited"
+}
+
+fn expect_journey(tab: BrowserTab, scene: Scene, side: Side) {
+  (panel, plain, class) = (".journey.side-{side.name}", scene.model(side), scene.followed)
+  so_far = plain.minutes(class, scene.limits, until: scene.minute)
+  blame = if so_far.stale == 0 { "" } else { ", {so_far.inherited} of them inherited" }
+  expect tab.texts(css("{panel} .count > *"))
+    == ["{so_far.stale} min", "in stale air by {clock_text(scene.minute)}{blame}"]
+
+  all = plain.minutes(class, scene.limits)
+  expect tab.texts(css("{panel} .whole-day")) == [
+    "Over the whole day: {all.stale} min stale ({all.inherited} inherited), "
+      + "{all.stuffy} min stuffy and {all.fresh} min fresh.",
+  ]
+
+  air = List.filled_by(420, minute => plain.air(class, minute))
+  expect heights(tab, "{panel} .curve")[1..] == air
+  expect heights(tab, "{panel} .inherited")[1..]
+    == List.filled_by(420, minute => 420 + air[minute] - plain.air_from_fresh(class, minute))
+
+  slot = model.whereabouts(scene.day, class, scene.minute)
+  expect slot.activity == :walking or is_in(slot.place, mascot_at(tab, "{panel} .small-plan text"))
+  for room in Room.all {
+    expect tab.attribute(css("{panel} .room-{room.name}"), "fill")
+      == tab.attribute(css(".plan.side-{side.name} .floor.room-{room.name}"), "fill")
+  }
+}
+
+fn timetable_cells(scene: Scene) -> List<Text> {
+  both = [scene.model(:a), scene.model(:b)]
+  var cells = List<Text>(), start = 0
+  for end in 1..=420 {
+    slot = model.whereabouts(scene.day, scene.followed, start)
+    if model.whereabouts(scene.day, scene.followed, end) == slot { continue }
+    if slot.place is :inside(room) and room != :corridor {
+      cells.push("{clock_text(start)}–{clock_text(end)}")
+      cells.push("{room.label} · {slot.activity.label}")
+      for plain in both {
+        minutes = plain.minutes(scene.followed, scene.limits, from: start, until: end)
+        cells.push("{plain.ppm(room, start).with_commas()} ppm")
+        cells.push(
+          if minutes.stale == 0 {
+            "None"
+          } else {
+            "{minutes.stale} min, {minutes.inherited} inherited"
+          }
+        )
+      }
+    }
+
+    start = end
+  }
+
+  cells
+}
+
+pub fn expect_followed_class(tab: BrowserTab, scene: Scene) {
+  for side in Side.all { expect_journey(tab, scene, side) }
+  expect tab.texts(css(".timetable tr:has(.pill) td")) == timetable_cells(scene)
+}
+
+test "on every day, a class's counts, charts and timetable are the model's" {
+  set_time_limit(240s)
+  scene = unusual(each(Day.all))
+  expect_followed_class(open_scene(scene, :follow), scene)
 }

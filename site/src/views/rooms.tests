@@ -1,4 +1,6 @@
-import test_tabs { css, open_tab }
+import test_tabs { BrowserTab, css, open_tab }
+import ../rules/model
+import ./scene { Scene, heights, open_scene, unusual }
 
 with test_tabs
 
@@ -29,4 +31,24 @@ test "a peak in a class's day is explained in the room that the class was in" {
   tab.click("Close")
   tab.click("Peak in Corridor at 11:20 under Design B")
   expect tab.texts(css(".cause b"))[0] == "Walking: the whole school"
+}
+
+pub fn expect_room_charts(tab: BrowserTab, scene: Scene) {
+  for side in Side.all {
+    plain = scene.model(side)
+    for room in Room.all {
+      (line, readings) = (".rooms.side-{side.name} .room-{room.name}", plain.readings(room))
+      expect heights(tab, "{line} .curve") == readings
+
+      words = peaks(readings).map(minute => model.word(readings[minute], scene.limits))
+      expect tab.count(css("{line} .peak")) == words.size
+      expect tab.count(css("{line} .peak.stale")) == words.count(word => word == "stale")
+    }
+  }
+}
+
+test "each room's chart is the model's, with a dot of the right color on every peak" {
+  set_time_limit(120s)
+  scene = unusual(:exams)
+  expect_room_charts(open_scene(scene, :peaks), scene)
 }
