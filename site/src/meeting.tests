@@ -1,5 +1,6 @@
 // Whatever is done in a meeting, and in whatever order, the page shows what the plain model says of
 // the choices that stand. The model knows nothing of speeds, rewinding or earlier choices.
+import random
 import test_tabs { BrowserTab, becomes_true, open_tab }
 import ./focus { Topic }
 import ./rules/bells { Minute }
@@ -111,7 +112,33 @@ test "playing and rewinding among changes leave no trace on any topic" {
   )
 }
 
-test "any meeting ends with the model's figures" (steps: [Step; 5], topic: Topic) {
+// The seeds are listed, since a test with parameters would hold 200 meetings and take minutes.
+test "a meeting with every kind of step, in a random order, ends with the model's figures" {
   set_time_limit(240s)
-  hold_meeting(steps, [topic])
+  seed = each(0..15)
+  var rng = random.new(u64(seed))
+  stuffy = 600 + 50 * rng.below(20)
+  var steps: List<Step> = [
+    :choose(Day.all[seed / 3]),
+    :judge_by(Limits { stuffy, stale: stuffy + 50 * rng.below(20) }),
+    :follow(Class.all[rng.below(6)]),
+    :seek(rng.below(421)),
+    :play(Speed.all[rng.below(4)]),
+    :previous_bell,
+    :next_bell,
+  ]
+  var design = Design {
+    fan_size: 1000 + 100 * rng.below(41),
+    has_sensors: rng.below(2) == 0,
+    has_flush: rng.below(2) == 0,
+    has_heat_recovery: rng.below(2) == 0,
+  }
+
+  for edit share in design.shares {
+    share = if rng.below(5) == 0 { 0 } else { rng.below(61) }
+  }
+
+  steps.push(:redesign(Side.all[seed % 2], design))
+  rng.shuffle(edit steps)
+  hold_meeting(steps, [Topic.all[seed % 4]])
 }
