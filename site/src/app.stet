@@ -5,6 +5,7 @@ import widgets/tooltips
 import ./focus { Topic }
 import ./keys
 import ./rules/replay { Side }
+import ./study
 import ./views/all_days { AllDays }
 import ./views/assumptions { Assumptions }
 import ./views/day_picker { DayPicker }
@@ -16,6 +17,13 @@ import ./views/plan { Plan }
 import ./views/rooms { RoomPeaks }
 import ./views/scoreboard { Scoreboard }
 import ./views/transport { Transport }
+
+// Every result follows from the day, the designs and the thresholds, and only their own controls
+// can change those. So playing, rewinding and looking around can't.
+claim never uses study.choose_day except [DayPicker, AllDays]
+claim never uses study.set_design except [Designer]
+claim never uses study.replace_design except [Designer, study.withdraw_undo]
+claim never uses study.set_limits except [Legend, Assumptions]
 
 view Page() {
   <main on.keydown={keys.press(event)}>

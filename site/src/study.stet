@@ -18,7 +18,7 @@ Saved is Json
 live store = storage.slot(
   "study",
   Saved { designs: first_designs, limits: Limits {} },
-  on.outside_change: replace_design.stop(),
+  on.outside_change: withdraw_undo(),
 )
 
 pub var day = Day.wet
@@ -44,7 +44,7 @@ fn save_design(side: Side, chosen: Design) {
 
 pub fn set_design(side: Side, chosen: Design) {
   // An Undo that was still on offer would now throw this change away.
-  replace_design.stop()
+  withdraw_undo()
   save_design(side, chosen)
 }
 
@@ -56,3 +56,5 @@ pub action replace_design(side: Side, chosen: Design, notice: Text) {
   save_design(side, chosen)
   if await toasts.show_with_button(notice, "Undo") { save_design(side, before) }
 }
+
+pub fn withdraw_undo() { replace_design.stop() }
