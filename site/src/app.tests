@@ -26,6 +26,23 @@ test "the assumptions show the model's figures, and the thresholds can be reset 
   expect tab.value("Stuffy threshold") == "1000" and tab.value("Stale threshold") == "1500"
 }
 
+test "the assumptions that are shown are those that the plain model follows" {
+  tab = open_tab("/")
+  tab.click("Assumptions")
+  for words in [
+    "on top of the 420 ppm outdoors",
+    "There are 170 children in 6 classes.",
+    "Any adult 320 mL",
+    "no more than 60%",
+    "asks for 20% of its room’s schedule at 600 ppm, rising to 260% at 1,400 ppm",
+    "draws 0.5 W for each L/s at a crawl. That rises with the square of its speed, to 2 W.",
+    "warm the fan’s air to 20 °C",
+    "saves 75% of that heat, and adds 30%",
+  ] {
+    expect tab.texts(css(".assumptions"))[0].contains(words)
+  }
+}
+
 test "every topic fits a phone" {
   set_time_limit(120s)
   tab = open_tab("/")

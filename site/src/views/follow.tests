@@ -56,6 +56,7 @@ test "a class that's on the trip has nothing to list" {
   tab = open_tab("/")
   tab.click("Museum trip")
   expect tab.is_visible("The Whales have no lessons in school today.")
+  expect tab.texts(css(".side-a .route span")) == ["Out", "Away"]
   expect tab.texts(css(".count strong")) == ["0 min", "0 min"]
 }
 
@@ -82,7 +83,7 @@ test "the chart's bands and the timetable follow the thresholds" {
   expect tab.texts(css(".timetable td")).last() == "40 min, 11 inherited"
 }
 
-fn expect_journey(tab: BrowserTab, scene: Scene, side: Side) {
+fn expect_counts(tab: BrowserTab, scene: Scene, side: Side) {
   (panel, plain, class) = (".journey.side-{side.name}", scene.model(side), scene.followed)
   so_far = plain.minutes(class, scene.limits, until: scene.minute)
   blame = if so_far.stale == 0 { "" } else { ", {so_far.inherited} of them inherited" }
@@ -95,12 +96,32 @@ fn expect_journey(tab: BrowserTab, scene: Scene, side: Side) {
       + "{all.stuffy} min stuffy and {all.fresh} min fresh.",
   ]
 
+  var in_corridor = 0
+  for minute in 0..420 {
+    is_there = model.whereabouts(scene.day, class, minute).place == :inside(:corridor)
+    if is_there and plain.air(class, minute) >= scene.limits.stale { in_corridor += 1 }
+  }
+
+  expect tab.has_text(css(".timetable"), " {in_corridor} min under {side.letter}")
+}
+
+fn expect_chart(tab: BrowserTab, scene: Scene, side: Side) {
+  (panel, plain, class) = (".journey.side-{side.name}", scene.model(side), scene.followed)
   air = List.filled_by(420, minute => plain.air(class, minute))
   expect heights(tab, "{panel} .curve")[1..] == air
   expect heights(tab, "{panel} .inherited")[1..]
     == List.filled_by(420, minute => 420 + air[minute] - plain.air_from_fresh(class, minute))
 
-  slot = model.whereabouts(scene.day, class, scene.minute)
+  expect tab.count(css("{panel} .peak")) == peaks([420] + air).size
+  for minute in peaks([420] + air) {
+    place = model.whereabouts(scene.day, class, minute - 1).place
+    expect tab.count("Peak in {place.label()} at {clock_text(minute)} under {side.label}") == 1
+  }
+}
+
+fn expect_small_plan(tab: BrowserTab, scene: Scene, side: Side) {
+  panel = ".journey.side-{side.name}"
+  slot = model.whereabouts(scene.day, scene.followed, scene.minute)
   expect slot.activity == :walking or is_in(slot.place, mascot_at(tab, "{panel} .small-plan text"))
   for room in Room.all {
     expect tab.attribute(css("{panel} .room-{room.name}"), "fill")
@@ -137,7 +158,12 @@ fn timetable_cells(scene: Scene) -> List<Text> {
 }
 
 pub fn expect_followed_class(tab: BrowserTab, scene: Scene) {
-  for side in Side.all { expect_journey(tab, scene, side) }
+  for side in Side.all {
+    expect_counts(tab, scene, side)
+    expect_chart(tab, scene, side)
+    expect_small_plan(tab, scene, side)
+  }
+
   expect tab.texts(css(".timetable tr:has(.pill) td")) == timetable_cells(scene)
 }
 

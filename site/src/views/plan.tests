@@ -2,6 +2,7 @@ import test_tabs { BrowserTab, css, open_tab, wait }
 import ../rules/days { Day }
 import ../rules/model
 import ../rules/school { Class }
+import ./commentary { commentary }
 import ./movement { is_in }
 import ./scene { Scene, attribute, numbers, open_scene, unusual }
 
@@ -154,6 +155,8 @@ fn expect_people(tab: BrowserTab, scene: Scene, side: Side) {
 }
 
 pub fn expect_plans(tab: BrowserTab, scene: Scene) {
+  expect tab.texts(css(".news"))[0].ends_with(": {commentary(scene.day, scene.minute)}")
+  expect tab.count(css(".grass.frosty")) == if scene.day == :exams { 2 } else { 0 }
   for side in Side.all {
     expect_air(tab, scene, side)
     expect_people(tab, scene, side)
@@ -170,4 +173,20 @@ test "on every day, the plans show the model's air, vents, totals and people" {
     tab.type("Time of day", "{minute}")
     expect_plans(tab, Scene { ..scene, minute })
   }
+}
+
+test "children walk on between one minute and the next, each with one head" {
+  tab = open_tab("/")
+  tab.set_frame_rate(4)
+  tab.type("Speed", "slow")
+  tab.type("Time of day", "87")
+  before = dots_at(tab, ".side-a .class-owls .bodies")
+  tab.click("Play")
+  wait(600ms)
+  tab.click("Pause")
+
+  bodies = dots_at(tab, ".side-a .class-owls .bodies")
+  expect tab.value("Time of day") == "87" and bodies != before
+  heads = [0, 1, 2].flat_map(tone => dots_at(tab, ".side-a .class-owls .tone-{tone}"))
+  expect heads.size == 28 and bodies.all(body => heads.has(body))
 }

@@ -1,6 +1,6 @@
 import test_tabs { BrowserTab, css, open_tab }
 import ../rules/model
-import ./scene { Scene, heights, open_scene, unusual }
+import ./scene { Scene, attribute, heights, open_scene, unusual }
 
 with test_tabs
 
@@ -16,6 +16,11 @@ test "a room has a peak for each time it's used, and selecting one goes to that 
   // The dot is 85 minutes into the 420.
   peak = "Peak in English at 09:55 under Design A"
   expect (tab.attribute(peak, "style") else "").contains("20.238")
+
+  // It's at 1,539 ppm, on a chart that starts at 360.
+  span = attribute(tab, ".side-a .room-english .plot svg", "viewBox").cut_last(' ').1?.to_int()
+  percent = (1539 - 360) * 100 / (span else panic("the chart has no height"))
+  expect (tab.attribute(peak, "style") else "").contains("bottom: {percent}.")
   tab.click(peak)
   expect tab.texts(css(".cause .part")) == ["+1,119", "420"]
   tab.click("Close")
@@ -50,5 +55,10 @@ pub fn expect_room_charts(tab: BrowserTab, scene: Scene) {
 test "each room's chart is the model's, with a dot of the right color on every peak" {
   set_time_limit(120s)
   scene = unusual(:exams)
-  expect_room_charts(open_scene(scene, :peaks), scene)
+  tab = open_scene(scene, :peaks)
+  expect_room_charts(tab, scene)
+  expect heights(tab, ".side-b .room-music .band.fresh").max() == scene.limits.stuffy
+
+  scale = attribute(tab, ".side-a .room-music .plot svg", "viewBox")
+  expect attribute(tab, ".side-b .room-music .plot svg", "viewBox") == scale
 }

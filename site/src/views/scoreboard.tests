@@ -62,13 +62,21 @@ pub fn expect_scoreboard(tab: BrowserTab, scene: Scene) {
 }
 
 pub fn expect_all_days(tab: BrowserTab, scene: Scene) {
-  var cells = List<Text>()
+  var cells = List<Text>(), in_bold = List<Text>()
   for day in Day.all {
     cells.push(day.label)
-    cells += results(Scene { ..scene, day })
+    for pair in results(Scene { ..scene, day }).chunks(2) {
+      cells.extend(pair)
+
+      // Of two figures with the same unit, the shorter is the lower.
+      if pair[0] != pair[1] {
+        in_bold.push(pair.sorted_by(text => (text.size, text[..]))[0])
+      }
+    }
   }
 
   expect tab.texts(css(".all-days td")) == cells
+  expect tab.texts(css(".all-days .lower")) == in_bold
 }
 
 test "the scoreboard and every day's results follow the chosen designs and thresholds" {
