@@ -21,9 +21,8 @@ pub fn events_behind(replay: Replay, room: Room, minute: Minute) -> List<Event> 
 
   crowds = spells(List.filled_by(minute, earlier => replay.day.crowd(room, earlier)))
   var events = List<Event>(), explained = outdoor_ppm
-  for at, spell in crowds {
+  for spell in crowds {
     invariant explained == outdoor_ppm + events.sum(event => event.ppm)
-    invariant if at > 0 and crowds[at - 1].end == minute { explained == replay.ppm(room, minute) }
 
     reading = readings_if_emptied(replay, room, spell.end)[minute]
     events.push(Event {

@@ -130,6 +130,8 @@ pub fn Day.breath(self, room: Room, minute: Minute) -> Size {
   claim result == @breathed_into(room, minute)
 
   crowd = @crowd(room, minute)
+
+  // The crowd has a group for each listed class, in order, so the two sums match term by term.
   spec classes = @classes_in(:inside(room), minute)
   prove crowd.groups.size == classes.size
   prove every i in 0..classes.size {

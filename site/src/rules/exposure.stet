@@ -45,6 +45,7 @@ pub fn breaths(replay: Replay, class: Class) -> List<Breath> {
       last_slot == replay.day.slot_at(class, minute - 1)
     }
 
+    // While the class is indoors, `own` is the room's air mixed again from the start of its stay.
     invariant if minute > 0 and replay.day.slot_at(class, minute - 1).place is :inside(room) {
       own == replay.excess_since(room, stay_start(replay.day, class, minute - 1), minute)
     }
@@ -93,7 +94,7 @@ spec fn air_after_fresh_start(replay: Replay, class: Class, minute: Minute) -> I
   mixing.nearest_ppm(excess)
 }
 
-// The lesson before is never blamed for more than is in the air, or if it left the room fresh.
+// The lesson before is never blamed for more than is in the air, or if it left only outdoor air.
 pub proof fn no_false_blame(replay: Replay, class: Class, minute: Minute, room: Room) {
   require minute < day_length and replay.day.slot_at(class, minute).place == :inside(room)
 

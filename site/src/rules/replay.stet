@@ -54,11 +54,7 @@ pub fn Replay.new(day: Day, design: Design) -> Replay {
   var frames = List<Frame>()
   var excess: List<Excess> = List.filled(room_count, 0)
   for minute in 0..=day_length {
-    invariant frames.size == minute
     invariant every level in (if minute == 0 { excess } else { frames[0].excess }) { level == 0 }
-    invariant every earlier in 0..minute { frames[earlier].has_breath_of(day, earlier) }
-    invariant every earlier in 0..minute { frames[earlier].runs_fan_of(day, design, earlier) }
-    invariant every later in 1..minute { frames[later - 1].leads_to(frames[later].excess) }
     invariant if minute > 0 { frames[minute - 1].leads_to(excess) }
 
     frame = Frame(day, design, minute, excess)
@@ -150,7 +146,6 @@ pub proof fn mixing_uses_the_vents(replay: Replay, room: Room, minute: Minute) {
   claim replay.excess(room, minute + 1) == replay.stirred(room, replay.excess(room, minute), minute)
 
   prove replay.frames[minute].leads_to(replay.frames[minute + 1].excess)
-  prove replay.frames[minute].breath[Int(room)] == replay.day.breathed_into(room, minute)
 }
 
 // What a room would hold at `end`, with the same airflow and people, had it held outdoor air at
@@ -200,8 +195,6 @@ pub fn Replay.flushed_rooms(self, minute: Minute) -> List<Room> {
   claim result.is_empty() == (@airflow(minute).delivered < @design.fan_size)
   claim every room in result { @design.share(room) > 0 }
 
-  prove @frames[minute].runs_fan_of(@day, @design, minute)
-  prove fan.quiet_flow(@design) < @design.fan_size
   flushed = flushed_rooms(@day, @design, minute)
   prove if flushed.is_empty() {
     every room: Room { not is_due_a_flush(@day, @design, room, minute) }
