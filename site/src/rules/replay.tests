@@ -63,3 +63,16 @@ test "a room that's shut off isn't flushed, and the fan doesn't speed up for it"
   // Only the hall was used at lunch.
   expect replay.flushed_rooms(255).is_empty() and replay.airflow(255).delivered == 1200
 }
+
+test "a flushed room gets extra air, even with the smallest share of the smallest fan" {
+  room = each(Room.all.filter(other => other != :corridor))
+  design = Design { fan_size: 1000, shares: [60; room_count], has_flush: true }.with_share(room, 1)
+  replay = Replay(:fine, design)
+  flushes = List
+    .filled_by(day_length, minute => minute)
+    .filter(minute => replay.flushed_rooms(minute).has(room))
+  expect not flushes.is_empty()
+  for minute in flushes {
+    expect replay.airflow(minute).supply(room) > replay.airflow(0).supply(room)
+  }
+}
