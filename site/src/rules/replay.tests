@@ -76,3 +76,10 @@ test "a flushed room gets extra air, even with the smallest share of the smalles
     expect replay.airflow(minute).supply(room) > replay.airflow(0).supply(room)
   }
 }
+
+test "there's no flush midway through a double exam, or while the school sings on" {
+  (day, midway, afterward) = each((Day.exams, 87, 147), (Day.concert, 347, 407))
+  replay = Replay(day, Design { ..steady, has_flush: true })
+  expect replay.flushed_rooms(midway) == [] and replay.airflow(midway).delivered == 1200
+  expect replay.flushed_rooms(afterward).has(:hall)
+}
