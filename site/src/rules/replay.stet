@@ -1,11 +1,11 @@
 // A whole day under a design, worked out before anything is played. The page only looks things up
 // in a Replay, so how it's played back can't change a result.
-import ./bells { Minute, day_length }
+import ./bells { Minute, Session, day_length }
 import ./days { Day }
 import ./design { Design }
 import ./fan { Airflow }
 import ./mixing { Excess }
-import ./school { Room, room_count }
+import ./school { Class, Room, room_count }
 
 // The air in each room as a minute begins, and the breath and fresh air that the minute adds.
 data Frame { excess: List<Excess>, breath: List<Size>, airflow: Airflow }
@@ -115,6 +115,14 @@ pub fn Replay.airflow(self, minute: Minute) -> read Airflow {
 pub proof fn vents_never_exceed_fan(replay: Replay, minute: Minute) {
   spec vents = Room.all.sum(room => replay.airflow(minute).supply(room))
   claim vents == replay.airflow(minute).delivered and vents <= replay.design.fan_size
+}
+
+// The fan never drowns out a lesson, even one that carries on through the bells.
+pub proof fn lessons_are_quiet(replay: Replay, class: Class, session: Session, minute: Minute) {
+  require session.start - 5 <= minute < session.end
+  require replay.day.slot_in(class, session).place is :inside(_)
+  require replay.day.slot_at(class, minute) == replay.day.slot_in(class, session)
+  claim replay.airflow(minute).delivered <= fan.quiet_flow(replay.design)
 }
 
 pub fn Replay.excess(self, room: Room, minute: Minute) -> Excess {
