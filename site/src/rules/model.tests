@@ -91,7 +91,12 @@ pub fn Model.readings(self, room: Room) -> List<Int> {
 }
 
 pub fn Model.is_flushed(self, room: Room, minute: Int) -> Bool {
-  (ended, _) = changeover(minute) else return false
+  (ended, next) = changeover(minute) else return false
+  for class in Class.all {
+    slot = whereabouts(@day, class, minute)
+    if slot.place is :inside(_) and slot == whereabouts(@day, class, next.start) { return false }
+  }
+
   was_used = @breathed[ended.end - 1][Int(room)] > 0
   @design.has_flush and was_used and @design.shares[Int(room)] > 0
 }

@@ -87,13 +87,15 @@ fn Frame.stir(self, room: Room, level: Excess) -> Excess {
   mixing.mix(room, level, @airflow.supply(room), @breath[Int(room)])
 }
 
-// A flush lasts for a changeover, and clears the rooms that were in use just before it.
+// A flush lasts for a changeover, and clears the rooms that were in use just before it. It's
+// too loud to teach over, and one fan serves every room, so a double lesson anywhere rules it out.
 fn flushed_rooms(day: Day, design: Design, minute: Minute) -> List<Room> {
   claim every room: Room {
     result.has(room) == is_due_a_flush(day, design, room, minute)
   }
 
   if not design.has_flush or bells.changing_to(minute) is none { return [] }
+  if day.is_mid_lesson(minute) { return [] }
   ended = bells.session_at(minute)
   Room.all.filter(room => design.share(room) > 0 and day.crowd(room, ended.start).people() > 0)
 }
@@ -101,6 +103,7 @@ fn flushed_rooms(day: Day, design: Design, minute: Minute) -> List<Room> {
 spec fn is_due_a_flush(day: Day, design: Design, room: Room, minute: Minute) -> Bool {
   design.has_flush
     and bells.changing_to(minute) is not none
+    and not day.is_mid_lesson(minute)
     and design.share(room) > 0
     and day.crowd(room, bells.session_at(minute).start).people() > 0
 }

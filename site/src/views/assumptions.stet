@@ -83,7 +83,8 @@ view Fan() {
     </p>
     <p>
       "A flush runs the fan flat out for a changeover, and sends the extra to the rooms that "
-      "were just used. The ducts can carry any flow."
+      "were just used. That’s too loud to teach over, so there’s none while any class is in a "
+      "double lesson. The ducts can carry any flow."
     </p>
   </Card>
 }

@@ -41,7 +41,7 @@ view Switches(side: Side, current: Design) {
     <Switch
       side={side}
       name="Flush between lessons"
-      hint="Run the fan flat out at each changeover, for the rooms that were just used"
+      hint="Run the fan flat out between lessons, for the rooms that were just used"
       is_on={current.has_flush}
       on.flip={study.set_design(side, Design { ..current, has_flush: value })}
     />
