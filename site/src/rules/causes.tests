@@ -36,3 +36,19 @@ test "sensors run out of fan when every room is busy, and out of share when only
   expect service(replay, :hall, concert)
     == Service { average_supply: 468.0, share_limited_minutes: 55 }
 }
+
+test "a flush elsewhere doesn't shift the blame from the fan to a room's share" {
+  replay = Replay(:wet, Design { fan_size: 1000, has_sensors: true, has_flush: true })
+  walk = events_behind(replay, :corridor, 290).last() else panic("nobody used the corridor")
+
+  // The corridor's share allows it 260% of 60 L/s, and it gets under half of that.
+  given = service(replay, :corridor, walk)
+  expect given.average_supply < 78.0
+  expect given is Service { fan_limited_minutes: 5, share_limited_minutes: 0, .. }
+}
+
+test "the fan isn't blamed for a room that's shut off" {
+  replay = Replay(:wet, Design { fan_size: 2400, has_sensors: true }.with_share(:music, 0))
+  singing = events_behind(replay, :music, 145).last() else panic("nobody sang")
+  expect service(replay, :music, singing) == Service { share_limited_minutes: 55 }
+}
