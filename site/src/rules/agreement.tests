@@ -88,3 +88,40 @@ test "a reading is divided among its events as the plain model divides it" (
         - plain.ppm_if_emptied(room, event.start, minute)
   }
 }
+
+// The fan is blamed just when a room got less than it wanted, and the room's share just when no
+// reading could have won it more.
+fn expect_fair_blame(day: Day, design: Design) {
+  (replay, plain) = (Replay(day, design), Model(day, design))
+  for room in Room.all {
+    for event in causes.events_behind(replay, room, day_length) {
+      var due = causes.Service {}
+      for minute in event.start..event.end {
+        got = plain.supplies[minute][Int(room)]
+        if plain.is_flushed(room, minute) {
+          due.flushed_minutes += 1
+          continue
+        }
+
+        if got < plain.wanted(room, plain.ppm(room, minute)) { due.fan_limited_minutes += 1 }
+        if design.has_sensors and got >= plain.wanted(room, 1_000_000) {
+          due.share_limited_minutes += 1
+        }
+      }
+
+      supplies = plain.supplies[event.start..event.end].map(rooms => rooms[Int(room)])
+      due.average_supply = F64(supplies.sum()) / F64(supplies.size)
+      expect causes.service(replay, room, event) == due
+    }
+  }
+}
+
+test "under the sample designs, every event blames what held its room back" {
+  set_time_limit(120s)
+  expect_fair_blame(each(Day.all), each(samples))
+}
+
+test "under any design, every event blames what held its room back" (day: Day, design: Design) {
+  set_time_limit(120s)
+  expect_fair_blame(day, design)
+}

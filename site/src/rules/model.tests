@@ -112,14 +112,17 @@ fn sensor_percent(ppm: Int) -> Int {
   if ppm <= 600 { 20 } else if ppm >= 1400 { 260 } else { 20 + (ppm - 600) * 3 / 10 }
 }
 
+// What a room would get at some reading, if the fan had no limit.
+pub fn Model.wanted(self, room: Room, ppm: Int) -> Int {
+  scheduled = cut_up(@design.fan_size * 3 / 5, @design.shares.map(share => Int(share)))[Int(room)]
+  if @design.has_sensors { scheduled * sensor_percent(ppm) / 100 } else { scheduled }
+}
+
 fn Model.share_out(self, minute: Int) -> List<Int> {
   quiet = @design.fan_size * 3 / 5
   shares: List<Int> = @design.shares.map(share => Int(share))
-  var usual = cut_up(quiet, shares)
-  if @design.has_sensors {
-    usual = Room.all.map(room => usual[Int(room)] * sensor_percent(@ppm(room, minute)) / 100)
-    if usual.sum() > quiet { usual = cut_up(quiet, usual) }
-  }
+  var usual = Room.all.map(room => @wanted(room, @ppm(room, minute)))
+  if usual.sum() > quiet { usual = cut_up(quiet, usual) }
 
   extra = cut_up(@design.fan_size - usual.sum(), Room.all.map(room => if @is_flushed(room, minute) {
     shares[Int(room)]
