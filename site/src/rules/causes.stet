@@ -53,8 +53,8 @@ pub fn readings_if_emptied(replay: Replay, room: Room, emptied: Minute) -> List<
   readings
 }
 
-// What the fan did for a room during an event. Sensors can be held back by the fan, once it's at
-// its quiet speed, or else by the room's own share, once they're asking for all that they can.
+// What the fan did for a room during an event. A sensor is held back by the fan if it gets less
+// than it asks for, and by the room's own share if it gets all that it could ever ask for.
 pub data Service {
   average_supply: F64 = 0.0,
   flushed_minutes: Int = 0,
@@ -63,15 +63,17 @@ pub data Service {
 }
 
 pub fn service(replay: Replay, room: Room, event: Event) -> Service {
+  scheduled = fan.schedule(replay.design)[Int(room)]
   var given = Service {}, supplied = 0
   for minute in event.start..event.end {
-    airflow = replay.airflow(minute)
-    supplied += airflow.supply(room)
+    supply = replay.airflow(minute).supply(room)
+    supplied += supply
     if replay.flushed_rooms(minute).has(room) {
       given.flushed_minutes += 1
-    } else if replay.design.has_sensors and airflow.delivered == fan.quiet_flow(replay.design) {
+    } else if replay.design.has_sensors
+        and supply < fan.demand(scheduled, replay.ppm(room, minute)) {
       given.fan_limited_minutes += 1
-    } else if replay.design.has_sensors and replay.ppm(room, minute) >= fan.sensor_full.ppm {
+    } else if replay.design.has_sensors and supply == fan.demand(scheduled, fan.sensor_full.ppm) {
       given.share_limited_minutes += 1
     }
   }

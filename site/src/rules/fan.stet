@@ -63,6 +63,9 @@ fn sensor_percent(ppm: Int) -> Int {
     + rise * (sensor_full.percent - sensor_idle.percent) / (sensor_full.ppm - sensor_idle.ppm)
 }
 
+// What a sensor asks for at some reading, given its room's scheduled air.
+pub fn demand(scheduled: Int, ppm: Int) -> Int { scheduled * sensor_percent(ppm) / 100 }
+
 // If the sensors ask for more than the fan can quietly give, every room is cut back alike.
 fn quiet_supplies(design: Design, readings: [Int]) -> List<Int> {
   require readings.size == room_count
@@ -73,7 +76,7 @@ fn quiet_supplies(design: Design, readings: [Int]) -> List<Int> {
   scheduled = schedule(design)
   if not design.has_sensors { return scheduled }
 
-  asked = List.filled_by(room_count, i => scheduled[i] * sensor_percent(readings[i]) / 100)
+  asked = List.filled_by(room_count, i => demand(scheduled[i], readings[i]))
   if asked.sum() <= quiet_flow(design) { asked } else { divide(quiet_flow(design), asked) }
 }
 

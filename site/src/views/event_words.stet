@@ -23,7 +23,7 @@ pub fn detail(event: Event, given: Service) -> Text {
   var words =
     "{people} people for {event.end - event.start} min, with {each} L/s of fresh air each."
   if given.fan_limited_minutes > 0 {
-    words += " The fan was at its quiet limit for {given.fan_limited_minutes} min."
+    words += " The fan’s quiet limit held the room back for {given.fan_limited_minutes} min."
   }
 
   if given.share_limited_minutes > 0 {

@@ -66,7 +66,7 @@ test "an explanation says what held the sensors back" {
   tab.click("Change the designs")
   tab.type("Fan size in Design B", "1000")
   for (minute, room, reason) in [
-    ("145", "English", "The fan was at its quiet limit for 55 min."),
+    ("145", "English", "The fan’s quiet limit held the room back for 55 min."),
     ("405", "Hall", "The room had all that its share allows for 55 min."),
   ] {
     tab.type("Time of day", minute)
