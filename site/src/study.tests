@@ -64,3 +64,19 @@ test "a saved fan that's out of range isn't loaded" {
   tab.visit("/")
   expect descriptions(tab)[0] == "{shown} L/s fan · steady flow"
 }
+
+// The Undo buttons are in the order that they were offered.
+fn undo_oldest(tab: BrowserTab) { tab.click(css(".toast:first-child button", text: "Undo")) }
+
+test "resetting both designs leaves a way back to each" {
+  tab = open_designs()
+  tab.type("Fan size in Design A", "3100")
+  tab.type("Fan size in Design B", "3300")
+  made = descriptions(tab)
+  tab.click("Reset Design A")
+  tab.click("Reset Design B")
+  expect tab.count("Undo") == 2
+  undo_oldest(tab)
+  undo_oldest(tab)
+  expect descriptions(tab) == made
+}
