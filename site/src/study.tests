@@ -65,8 +65,9 @@ test "a saved fan that's out of range isn't loaded" {
   expect descriptions(tab)[0] == "{shown} L/s fan · steady flow"
 }
 
-// The Undo buttons are in the order that they were offered.
-fn undo_oldest(tab: BrowserTab) { tab.click(css(".toast:first-child button", text: "Undo")) }
+fn undo_oldest(tab: BrowserTab) {
+  tab.press_in(css(".toast:last-child button", text: "Undo"), "enter")
+}
 
 test "resetting both designs leaves a way back to each" {
   tab = open_designs()
@@ -79,4 +80,35 @@ test "resetting both designs leaves a way back to each" {
   undo_oldest(tab)
   undo_oldest(tab)
   expect descriptions(tab) == made
+}
+
+type Interruption = resize_it | copy_over_it | resize_other | copy_over_other | move_threshold
+
+test "Undo lasts until its own design changes, and brings back that design alone" {
+  set_time_limit(240s)
+  tabs = [open_designs(), open_designs()]
+  tabs[0].type("Fan size in Design A", "3100")
+  tabs[0].type("Fan size in Design B", "3300")
+  made = descriptions(tabs[0])
+  (side, actor) = each((Side.a, 0), (Side.b, 1))
+  tabs[0].click("Reset {side.label}")
+
+  was_reset = descriptions(tabs[0])
+  match each(Interruption.all) {
+    :resize_it => tabs[actor].type("Fan size in {side.label}", "4000")
+    :copy_over_it => tabs[actor].click("Copy from {side.other().letter}")
+    :resize_other => tabs[actor].type("Fan size in {side.other().label}", "4000")
+    :copy_over_other => tabs[actor].click("Copy from {side.letter}")
+    :move_threshold => tabs[actor].type("Stale threshold", "1750")
+  }
+
+  var due = descriptions(tabs[0])
+  is_untouched = due[Int(side)] == was_reset[Int(side)]
+  expect tabs[0].screen().contains("{side.label} has been reset.") == is_untouched
+  if is_untouched {
+    undo_oldest(tabs[0])
+    due[Int(side)] = made[Int(side)]
+  }
+
+  for tab in tabs { expect descriptions(tab) == due }
 }
