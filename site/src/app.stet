@@ -22,7 +22,7 @@ import ./views/transport { Transport }
 // can change those. So playing, rewinding and looking around can't.
 claim never uses study.choose_day except [DayPicker, AllDays]
 claim never uses study.set_design except [Designer]
-claim never uses study.replace_design except [Designer, study.withdraw_undo]
+claim never uses study.replace_design except [Designer, study.withdraw_outdated_undos]
 claim never uses study.set_limits except [Legend, Assumptions]
 
 view Page() {

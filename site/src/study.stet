@@ -18,7 +18,7 @@ Saved is Json
 live store = storage.slot(
   "study",
   Saved { designs: first_designs, limits: Limits {} },
-  on.outside_change: withdraw_undo(),
+  on.outside_change: withdraw_outdated_undos(),
 )
 
 pub var day = Day.wet
@@ -43,18 +43,26 @@ fn save_design(side: Side, chosen: Design) {
 }
 
 pub fn set_design(side: Side, chosen: Design) {
-  // An Undo that was still on offer would now throw this change away.
-  withdraw_undo()
   save_design(side, chosen)
+  withdraw_outdated_undos()
 }
+
+// What each design was last replaced with.
+var replacements = Map<Side, Design>()
 
 // Replaces a whole design, and offers to put it back.
 pub action replace_design(side: Side, chosen: Design, notice: Text) {
-  restart if running
+  restart if running for side
 
   before = design_of(side)
   save_design(side, chosen)
+  @replacements[side] = chosen
   if await toasts.show_with_button(notice, "Undo") { save_design(side, before) }
 }
 
-pub fn withdraw_undo() { replace_design.stop() }
+// Once a design has changed again, its Undo would throw that change away.
+pub fn withdraw_outdated_undos() {
+  for side, replacement in @replacements {
+    if design_of(side) != replacement { replace_design.stop_for(side) }
+  }
+}
