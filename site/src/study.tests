@@ -112,3 +112,23 @@ test "Undo lasts until its own design changes, and brings back that design alone
 
   for tab in tabs { expect descriptions(tab) == due }
 }
+
+// A tab that the browser has frozen in the background doesn't hear of other tabs' saves.
+fn save_unheard(tab: BrowserTab, work: Saved) {
+  tab.store(:local, "study", json.encode(work), is_heard: false)
+}
+
+const prepared = Saved {
+  designs: [
+    Design { fan_size: 3300, shares: [7; 9], has_sensors: true, has_flush: true },
+    Design { fan_size: 1700, shares: [9; 9], has_flush: true, has_heat_recovery: true },
+  ],
+  limits: Limits { stuffy: 900, stale: 2000 },
+}
+
+test "flipping a switch in a tab that slept keeps the design that another tab made" {
+  tab = open_designs()
+  save_unheard(tab, prepared)
+  tab.click("Heat recovery in Design A")
+  expect descriptions(tab)[0] == "3,300 L/s fan · CO₂ sensors · flush · heat recovery"
+}
