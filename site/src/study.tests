@@ -132,3 +132,68 @@ test "flipping a switch in a tab that slept keeps the design that another tab ma
   tab.click("Heat recovery in Design A")
   expect descriptions(tab)[0] == "3,300 L/s fan · CO₂ sensors · flush · heat recovery"
 }
+
+fn saved_in(tab: BrowserTab) -> Saved {
+  json.decode<Saved>(tab.stored(:local, "study") else panic("nothing is saved"))
+}
+
+type Control =
+  | fan
+  | share
+  | flush
+  | sensors
+  | recovery
+  | stuffy
+  | stale
+  | reset_and_undo
+  | late_undo
+
+test "in a tab that slept, each control changes its own setting and no other" {
+  set_time_limit(240s)
+  (tab, side) = (open_designs(), each(Side.all))
+  tab.press_in("Copy from {side.other().letter}", "enter")
+  tab.type("Fan size in {side.label}", "1000")
+  control = each(Control.all)
+  if control == :late_undo { tab.press_in("Reset {side.label}", "enter") }
+  save_unheard(tab, prepared)
+
+  var due = copy prepared
+  edit design = due.designs[Int(side)]
+  match control {
+    :fan => design.fan_size = slide(tab, "Fan size in {side.label}", 4000)
+    :share => design.shares[7] = slide(tab, "Share for Hall in {side.label}", 50)
+    :flush => design.has_flush = flip(tab, "Flush between lessons in {side.label}")
+    :sensors => design.has_sensors = flip(tab, "CO₂ sensors in {side.label}")
+    :recovery => design.has_heat_recovery = flip(tab, "Heat recovery in {side.label}")
+    :stuffy => due.limits = Limits { stuffy: slide(tab, "Stuffy threshold", 800), stale: 2000 }
+    :stale => due.limits = Limits { stuffy: 900, stale: slide(tab, "Stale threshold", 1750) }
+    :reset_and_undo => {
+      tab.press_in("Reset {side.label}", "enter")
+      undo_oldest(tab)
+    }
+    :late_undo => undo_oldest(tab)
+  }
+
+  expect saved_in(tab) == due
+}
+
+// These two return what the control was set to.
+fn slide(tab: BrowserTab, slider: Str, to: Int) -> Int {
+  tab.type(slider, "{to}")
+  to
+}
+
+fn flip(tab: BrowserTab, switch: Str) -> Bool {
+  was_on = tab.is_checked(switch)
+  tab.click(switch)
+  not was_on
+}
+
+test "a threshold that's moved past one from another tab pushes it along" {
+  (unheard, slider, moved) = each((700, "Stuffy threshold", 1200), (2200, "Stale threshold", 1750))
+  tab = open_designs()
+  save_unheard(tab, Saved { ..prepared, limits: Limits { stuffy: unheard, stale: unheard } })
+  tab.type(slider, "{moved}")
+  expect saved_in(tab).limits == Limits { stuffy: moved, stale: moved }
+  expect tab.value("Stuffy threshold") == "{moved}" == tab.value("Stale threshold")
+}
