@@ -21,9 +21,9 @@ import ./views/transport { Transport }
 // Every result follows from the day, the designs and the thresholds, and only their own controls
 // can change those. So playing, rewinding and looking around can't.
 claim never uses study.choose_day except [DayPicker, AllDays]
-claim never uses study.set_design except [Designer]
+claim never uses study.adjust_design except [Designer]
 claim never uses study.replace_design except [Designer, study.withdraw_outdated_undos]
-claim never uses study.set_limits except [Legend, Assumptions]
+claim never uses study.adjust_limits except [Legend, Assumptions]
 
 view Page() {
   <main on.keydown={keys.press(event)}>

@@ -4,9 +4,9 @@ import json { Json }
 import storage
 import widgets/toasts
 import ./rules/days { Day }
-import ./rules/design { Design }
+import ./rules/design { Design, Setting }
 import ./rules/exposure { Breath, Exposure }
-import ./rules/limits { Limits }
+import ./rules/limits { LimitChange, Limits }
 import ./rules/replay { Comparison, Side }
 import ./rules/school { Class }
 
@@ -36,14 +36,13 @@ pub fn breaths(side: Side, class: Class) -> List<Breath> { @exposures[Int(side)]
 
 pub fn choose_day(chosen: Day) { @day = chosen }
 
-pub fn set_limits(chosen: Limits) { @store.change(saved => saved.limits = chosen) }
-
-fn save_design(side: Side, chosen: Design) {
-  @store.change(saved => saved.designs[Int(side)] = chosen)
+// These two are told just what has changed, since this tab may have missed another's saves.
+pub fn adjust_limits(change: LimitChange) {
+  @store.change(saved => saved.limits = saved.limits.after(change))
 }
 
-pub fn set_design(side: Side, chosen: Design) {
-  save_design(side, chosen)
+pub fn adjust_design(side: Side, setting: Setting) {
+  @store.change(saved => saved.designs[Int(side)] = saved.designs[Int(side)].with_setting(setting))
   withdraw_outdated_undos()
 }
 
@@ -54,10 +53,15 @@ var replacements = Map<Side, Design>()
 pub action replace_design(side: Side, chosen: Design, notice: Text) {
   restart if running for side
 
-  before = design_of(side)
-  save_design(side, chosen)
+  // Saving may turn up an earlier change from another tab, which mustn't withdraw this Undo.
+  _ = @replacements.swap_remove(side)
+  before = @store.change(saved => replace(edit saved.designs[Int(side)], chosen))
   @replacements[side] = chosen
-  if await toasts.show_with_button(notice, "Undo") { save_design(side, before) }
+  if await toasts.show_with_button(notice, "Undo") {
+    @store.change(saved => {
+      if saved.designs[Int(side)] == chosen { saved.designs[Int(side)] = before }
+    })
+  }
 }
 
 // Once a design has changed again, its Undo would throw that change away.

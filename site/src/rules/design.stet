@@ -24,6 +24,24 @@ pub Design is Json
 
 pub fn Design.share(self, room: Room) -> Share { @shares[Int(room)] }
 
+// What one control does to a design.
+pub type Setting =
+  | fan_size(FanSize)
+  | share(Room, Share)
+  | sensors(Bool)
+  | flush(Bool)
+  | heat_recovery(Bool)
+
+pub fn Design.with_setting(self, setting: Setting) -> Design {
+  match setting {
+    :fan_size(fan_size) => Design { ..self, fan_size }
+    :share(room, share) => @with_share(room, share)
+    :sensors(has_sensors) => Design { ..self, has_sensors }
+    :flush(has_flush) => Design { ..self, has_flush }
+    :heat_recovery(has_heat_recovery) => Design { ..self, has_heat_recovery }
+  }
+}
+
 pub fn Design.with_share(self, room: Room, share: Share) -> Design {
   var changed = self
   changed.shares[Int(room)] = share

@@ -120,7 +120,7 @@ view Counting() {
     <button
       class="small"
       disabled={study.limits == Limits {}}
-      on.click={study.set_limits(Limits {})}
+      on.click={study.adjust_limits(:reset)}
     >
       "Reset the thresholds"
     </button>

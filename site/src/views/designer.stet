@@ -30,7 +30,7 @@ view FanSize(side: Side, current: Design) {
       max={largest_fan}
       step="100"
       value={current.fan_size}
-      on.input={study.set_design(side, Design { ..current, fan_size: value })}
+      on.input={study.adjust_design(side, :fan_size(value))}
     />
     <b class="flow-rate">"{current.fan_size.with_commas()} L/s"</b>
   </div>
@@ -43,21 +43,21 @@ view Switches(side: Side, current: Design) {
       name="Flush between lessons"
       hint="Run the fan flat out between lessons, for the rooms that were just used"
       is_on={current.has_flush}
-      on.flip={study.set_design(side, Design { ..current, has_flush: value })}
+      on.flip={study.adjust_design(side, :flush(value))}
     />
     <Switch
       side={side}
       name="CO₂ sensors"
       hint="Give stuffy rooms more air than their share, and fresh rooms less"
       is_on={current.has_sensors}
-      on.flip={study.set_design(side, Design { ..current, has_sensors: value })}
+      on.flip={study.adjust_design(side, :sensors(value))}
     />
     <Switch
       side={side}
       name="Heat recovery"
       hint="Warm the fresh air with the stale air, which makes the fan work harder"
       is_on={current.has_heat_recovery}
-      on.flip={study.set_design(side, Design { ..current, has_heat_recovery: value })}
+      on.flip={study.adjust_design(side, :heat_recovery(value))}
     />
   </div>
 }
@@ -81,7 +81,7 @@ view Dampers(side: Side, current: Design) {
         min="0"
         max={widest_share}
         value={current.share(room)}
-        on.input={study.set_design(side, current.with_share(room, value))}
+        on.input={study.adjust_design(side, :share(room, value))}
       />
       <span class="flow-rate">"{@schedule[Int(room)].with_commas()} L/s"</span>
       <DayStrip side={side} room={room}/>

@@ -1,6 +1,6 @@
 // What the colors mean, with the slider that moves their thresholds.
 import widgets/range_slider { Range }
-import ../rules/limits { Limits, highest_limit, lowest_limit }
+import ../rules/limits { highest_limit, lowest_limit }
 import ../study
 
 fn current_range() -> Range { Range { low: study.limits.stuffy, high: study.limits.stale } }
@@ -18,9 +18,9 @@ pub view Legend() {
   task follow_slider {
     restart on @range
 
-    if @range != current_range() {
-      study.set_limits(Limits { stuffy: @range.low, stale: @range.high })
-    }
+    (moved, shown) = (@range, current_range())
+    if moved.low != shown.low { study.adjust_limits(:stuffy(moved.low)) }
+    if moved.high != shown.high { study.adjust_limits(:stale(moved.high)) }
   }
 
   <section class="legend" aria-label="Thresholds">
