@@ -172,3 +172,15 @@ test "on every day, a class's counts, charts and timetable are the model's" {
   scene = unusual(each(Day.all))
   expect_followed_class(open_scene(scene, :follow), scene)
 }
+
+test "clicking a lesson's peak explains the lesson, and not the corridor's peak beside it" {
+  tab = open_tab("/")
+  plot = css(".journey.side-b .plot")
+  tab.hover(plot)
+  dot = tab.bounding_box("Peak in Music at 15:15 under Design B")
+  area = tab.bounding_box(plot)
+  tab.point_at(plot, dot.x + dot.width / 2.0 - area.x, dot.y + dot.height / 2.0 - area.y)
+  tab.pointer_down()
+  tab.pointer_up()
+  expect tab.texts(css("dialog h2")) == ["Music at 15:15"]
+}
