@@ -15,7 +15,7 @@ p { margin: 0; }
 .some-stale { color: var(--stale-text); }
 
 .plot { position: relative; height: 11rem; margin-top: 0.5rem; }
-.rider { position: absolute; translate: -50% 50%; font-size: 1.35rem; line-height: 1; pointer-events: none; }
+.rider { position: absolute; z-index: 2; translate: -50% 50%; font-size: 1.35rem; line-height: 1; pointer-events: none; }
 
 .route { position: relative; height: 1.3rem; margin: 3px 0; }
 
