@@ -124,12 +124,14 @@ view Footer(side: Side, current: Design) {
   </footer>
 }
 
+// The label shows the hint to a pointer, and the switch shows it to the keyboard.
 view Switch(side: Side, name: Str, hint: Str, is_on: Bool, on.flip: Bool) {
   <label data-tip={hint}>
     <input
       type="checkbox"
       role="switch"
       aria-label="{name} in {side.label}"
+      data-tip={hint}
       checked={is_on}
       on.change={on.flip(checked)}
     />
