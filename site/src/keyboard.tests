@@ -1,5 +1,5 @@
 // Someone with only a keyboard can find out all that someone with a mouse can.
-import test_tabs { css, open_tab, role, wait }
+import test_tabs { BrowserTab, css, open_tab, role, wait }
 import ./focus { Topic }
 
 with test_tabs
@@ -23,4 +23,23 @@ test "every hint is on something that takes the focus" {
       == tab.count(css("{control}, [data-tip]:has({control})"))
       > 0
   }
+}
+
+// Scrolls the control before the focused one to under the playback bar, and then goes back to it.
+fn expect_previous_control_shows(tab: BrowserTab) {
+  tab.press("shift+tab")
+  above_topics = tab.bounding_box(css(".topics")).y - tab.bounding_box(css(":focus")).y
+  tab.press("tab")
+  tab.scroll_by(css("time"), 0.0, tab.bounding_box(css(".topics")).y - above_topics - 20.0)
+  tab.press("shift+tab")
+
+  (control, bar) = (tab.bounding_box(css(":focus")), tab.bounding_box(css(".transport")))
+  expect control.y + control.height / 2.0 > bar.y + bar.height
+}
+
+test "the playback bar doesn't hide a threshold that has the focus" {
+  tab = open_tab("/")
+  tab.focus("Follow a class")
+  expect_previous_control_shows(tab)
+  expect tab.is_focused("Stale threshold")
 }
