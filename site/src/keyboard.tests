@@ -43,3 +43,13 @@ test "the playback bar doesn't hide a threshold that has the focus" {
   expect_previous_control_shows(tab)
   expect tab.is_focused("Stale threshold")
 }
+
+test "the playback bar hides no control on the way back up the page" {
+  set_time_limit(240s)
+  tab = open_tab("/")
+
+  // The bar is tallest in the narrowest window where it stays on the screen.
+  tab.resize(each(1280, 801), 600)
+  tab.focus("When")
+  while not tab.is_focused("Floor plan of Design A") { expect_previous_control_shows(tab) }
+}
