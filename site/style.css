@@ -16,7 +16,7 @@
 html, body { background: var(--paper); }
 
 /* This keeps a focused control from scrolling to under the playback bar. */
-.topic * { scroll-margin-top: 7.5rem; }
+.transport ~ *, .transport ~ * * { scroll-margin-top: 7.5rem; }
 
 .side-a { --side: #7550c2; }
 .side-b { --side: #147a9e; }
