@@ -69,7 +69,7 @@ pub proof fn more_air_never_hurts(
   breath: Size,
 ) {
   require less <= more
-  claim mix(room, excess, more, breath) <= mix(room, excess, less, breath)
+  claim mixed(room, excess, more, breath) <= mixed(room, excess, less, breath)
 }
 
 test "a lesson stays within 15 ppm of the textbook curve, and settles where it does" {
