@@ -17,6 +17,7 @@ pub type Replay { pub readonly day: Day, pub readonly design: Design, frames: Li
   claim every frame in @frames { frame.airflow.delivered <= @design.fan_size }
   claim every minute in 0..=day_length { @frames[minute].has_breath_of(@day, minute) }
   claim every minute in 0..=day_length { @frames[minute].runs_fan_of(@day, @design, minute) }
+  claim every minute in 0..=day_length { @frames[minute].keeps_schedule_of(@day, @design, minute) }
   claim every minute in 0..day_length { @frames[minute].leads_to(@frames[minute + 1].excess) }
 
 spec fn Frame.has_breath_of(self, day: Day, minute: Minute) -> Bool {
@@ -37,6 +38,16 @@ spec fn Frame.runs_fan_of(self, day: Day, design: Design, minute: Minute) -> Boo
   }
 
   is_right_speed and every room: Room { design.share(room) > 0 or @airflow.supply(room) == 0 }
+}
+
+// Without sensors, no room is ever short of its scheduled air, and only a flushed one gets more.
+spec fn Frame.keeps_schedule_of(self, day: Day, design: Design, minute: Minute) -> Bool {
+  opaque
+
+  design.has_sensors or every room: Room {
+    extra = @airflow.supply(room) - fan.schedule(design)[Int(room)]
+    extra == 0 or (extra > 0 and is_due_a_flush(day, design, room, minute))
+  }
 }
 
 spec fn Frame.leads_to(self, next: [Excess]) -> Bool {
@@ -68,6 +79,7 @@ pub fn Replay.new(day: Day, design: Design) -> Replay {
 fn Frame.new(day: Day, design: Design, minute: Minute, take excess: List<Excess>) -> Frame {
   claim result.excess == old excess and result.airflow.delivered <= design.fan_size
   claim result.has_breath_of(day, minute) and result.runs_fan_of(day, design, minute)
+  claim result.keeps_schedule_of(day, design, minute)
 
   flushed = flushed_rooms(day, design, minute)
   prove if flushed.size > 0 { is_due_a_flush(day, design, flushed[0], minute) }
