@@ -24,6 +24,7 @@ claim never uses study.choose_day except [DayPicker, AllDays]
 claim never uses study.adjust_design except [Designer]
 claim never uses study.replace_design except [Designer, study.withdraw_outdated_undos]
 claim never uses study.adjust_limits except [Legend, Assumptions]
+claim never uses Storage.set except [study.adjust_design, study.replace_design, study.adjust_limits]
 
 view Page() {
   <main on.keydown={keys.press(event)}>
