@@ -19,6 +19,7 @@ const samples = [
   Design { fan_size: 2000, has_sensors: true },
   Design { fan_size: 2000, has_heat_recovery: true },
   Design { fan_size: 2000, shares: [10, 10, 10, 12, 10, 40, 10, 36, 12] },
+  Design { fan_size: 2000, has_sensors: true, has_flush: true, has_fan: false },
   Design { fan_size: 5000, shares: [0; 9], has_sensors: true, has_flush: true },
   Design {
     fan_size: 1000,
@@ -104,7 +105,7 @@ fn expect_fair_blame(day: Day, design: Design) {
         }
 
         if got < plain.wanted(room, plain.ppm(room, minute)) { due.fan_limited_minutes += 1 }
-        if design.has_sensors and got >= plain.wanted(room, 1_000_000) {
+        if design.has_fan and design.has_sensors and got >= plain.wanted(room, 1_000_000) {
           due.share_limited_minutes += 1
         }
       }

@@ -18,6 +18,9 @@ pub data Design {
   has_sensors: Bool = false,
   has_flush: Bool = false,
   has_heat_recovery: Bool = false,
+
+  // Without a fan, the settings above are kept but do nothing.
+  has_fan: Bool = true,
 }
 
 pub Design is Json
@@ -31,6 +34,7 @@ pub type Setting =
   | sensors(Bool)
   | flush(Bool)
   | heat_recovery(Bool)
+  | fan(Bool)
 
 pub fn Design.with_setting(self, setting: Setting) -> Design {
   match setting {
@@ -39,6 +43,7 @@ pub fn Design.with_setting(self, setting: Setting) -> Design {
     :sensors(has_sensors) => Design { ..self, has_sensors }
     :flush(has_flush) => Design { ..self, has_flush }
     :heat_recovery(has_heat_recovery) => Design { ..self, has_heat_recovery }
+    :fan(has_fan) => Design { ..self, has_fan }
   }
 }
 

@@ -19,7 +19,11 @@ pub type Airflow { pub readonly delivered: Int, pub readonly supplies: List<Int>
 
 pub fn Airflow.supply(self, room: Room) -> Int { @supplies[Int(room)] }
 
-pub fn quiet_flow(design: Design) -> Int { design.fan_size * quiet_percent / 100 }
+fn full_flow(design: Design) -> Int {
+  if design.has_fan { design.fan_size } else { 0 }
+}
+
+pub fn quiet_flow(design: Design) -> Int { full_flow(design) * quiet_percent / 100 }
 
 // Divides a flow in proportion to some weights. What's lost to rounding one part goes to the next.
 fn divide(flow: Int, weights: [Int]) -> List<Int> {
@@ -85,6 +89,7 @@ fn quiet_supplies(design: Design, readings: [Int]) -> List<Int> {
 pub fn airflow(design: Design, readings: [Int], flushed: [Room]) -> Airflow {
   require readings.size == room_count
   claim result.delivered <= design.fan_size
+  claim design.has_fan or result.delivered == 0
   claim if flushed.is_empty() { result.delivered <= quiet_flow(design) }
 
   // A fan with no sensors holds nothing back, as long as some room can take its air.
@@ -95,7 +100,7 @@ pub fn airflow(design: Design, readings: [Int], flushed: [Room]) -> Airflow {
 
   // It runs the fan flat out, and the extra goes to the flushed rooms alone.
   claim every room in flushed {
-    design.share(room) == 0 or result.delivered == design.fan_size
+    design.share(room) == 0 or result.delivered == full_flow(design)
   }
 
   claim every room: Room {
@@ -108,7 +113,7 @@ pub fn airflow(design: Design, readings: [Int], flushed: [Room]) -> Airflow {
   usual = quiet_supplies(design, readings)
   weights: List<Int> =
     Room.all.map(room => if flushed.has(room) { Int(design.share(room)) } else { 0 })
-  extra = divide(design.fan_size - usual.sum(), weights)
+  extra = divide(full_flow(design) - usual.sum(), weights)
   Airflow { delivered: usual.sum() + extra.sum(), supplies: add_flows(usual, extra) }
 }
 

@@ -98,7 +98,7 @@ pub fn Model.is_flushed(self, room: Room, minute: Int) -> Bool {
   }
 
   was_used = @breathed[ended.end - 1][Int(room)] > 0
-  @design.has_flush and was_used and @design.shares[Int(room)] > 0
+  @design.has_fan and @design.has_flush and was_used and @design.shares[Int(room)] > 0
 }
 
 // Cuts a flow into whole liters, with each cut at the running total of the weights, rounded down.
@@ -114,6 +114,7 @@ fn sensor_percent(ppm: Int) -> Int {
 
 // What a room would get at some reading, if the fan had no limit.
 pub fn Model.wanted(self, room: Room, ppm: Int) -> Int {
+  if not @design.has_fan { return 0 }
   scheduled = cut_up(@design.fan_size * 3 / 5, @design.shares.map(share => Int(share)))[Int(room)]
   if @design.has_sensors { scheduled * sensor_percent(ppm) / 100 } else { scheduled }
 }

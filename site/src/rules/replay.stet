@@ -106,14 +106,15 @@ fn flushed_rooms(day: Day, design: Design, minute: Minute) -> List<Room> {
     result.has(room) == is_due_a_flush(day, design, room, minute)
   }
 
-  if not design.has_flush or bells.changing_to(minute) is none { return [] }
-  if day.is_mid_lesson(minute) { return [] }
+  if not design.has_fan or not design.has_flush { return [] }
+  if bells.changing_to(minute) is none or day.is_mid_lesson(minute) { return [] }
   ended = bells.session_at(minute)
   Room.all.filter(room => design.share(room) > 0 and day.crowd(room, ended.start).people() > 0)
 }
 
 spec fn is_due_a_flush(day: Day, design: Design, room: Room, minute: Minute) -> Bool {
-  design.has_flush
+  design.has_fan
+    and design.has_flush
     and bells.changing_to(minute) is not none
     and not day.is_mid_lesson(minute)
     and design.share(room) > 0

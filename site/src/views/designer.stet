@@ -21,7 +21,7 @@ pub view Designer(side: Side) {
 }
 
 view FanSize(side: Side, current: Design) {
-  <div class="setting fan-size">
+  <div class="setting fan-size" class.muted={not current.has_fan}>
     <b>"Fan size"</b>
     <input
       type="range"
@@ -29,6 +29,7 @@ view FanSize(side: Side, current: Design) {
       min={smallest_fan}
       max={largest_fan}
       step="100"
+      disabled={not current.has_fan}
       value={current.fan_size}
       on.input={study.adjust_design(side, :fan_size(value))}
     />
@@ -43,6 +44,7 @@ view Switches(side: Side, current: Design) {
       name="Flush between lessons"
       hint="Run the fan flat out between lessons, for the rooms that were just used"
       is_on={current.has_flush}
+      is_disabled={not current.has_fan}
       on.flip={study.adjust_design(side, :flush(value))}
     />
     <Switch
@@ -50,6 +52,7 @@ view Switches(side: Side, current: Design) {
       name="CO₂ sensors"
       hint="Give stuffy rooms more air than their share, and fresh rooms less"
       is_on={current.has_sensors}
+      is_disabled={not current.has_fan}
       on.flip={study.adjust_design(side, :sensors(value))}
     />
     <Switch
@@ -57,7 +60,15 @@ view Switches(side: Side, current: Design) {
       name="Heat recovery"
       hint="Warm the fresh air with the stale air, which makes the fan work harder"
       is_on={current.has_heat_recovery}
+      is_disabled={not current.has_fan}
       on.flip={study.adjust_design(side, :heat_recovery(value))}
+    />
+    <Switch
+      side={side}
+      name="No fan"
+      hint="See the school as it stands, and keep the fan’s settings for later"
+      is_on={not current.has_fan}
+      on.flip={study.adjust_design(side, :fan(not value))}
     />
   </div>
 }
@@ -80,6 +91,7 @@ view Dampers(side: Side, current: Design) {
         aria-valuetext="{@schedule[Int(room)]} liters a second"
         min="0"
         max={widest_share}
+        disabled={not current.has_fan}
         value={current.share(room)}
         on.input={study.adjust_design(side, :share(room, value))}
       />
@@ -96,7 +108,9 @@ view Footer(side: Side, current: Design) {
 
   <footer>
     <p class="muted">
-      if @total == 0 {
+      if not current.has_fan {
+        "There’s no fan. Its settings are kept for when it returns."
+      } else if @total == 0 {
         "Every room is shut off, so the fan delivers nothing."
       } else {
         "The rooms share {@total.with_commas()} L/s, the fan’s quiet speed."
@@ -125,13 +139,21 @@ view Footer(side: Side, current: Design) {
 }
 
 // The label shows the hint to a pointer, and the switch shows it to the keyboard.
-view Switch(side: Side, name: Str, hint: Str, is_on: Bool, on.flip: Bool) {
+view Switch(
+  side: Side,
+  name: Str,
+  hint: Str,
+  is_on: Bool,
+  is_disabled: Bool = false,
+  on.flip: Bool,
+) {
   <label data-tip={hint}>
     <input
       type="checkbox"
       role="switch"
       aria-label="{name} in {side.label}"
       data-tip={hint}
+      disabled={is_disabled}
       checked={is_on}
       on.change={on.flip(checked)}
     />

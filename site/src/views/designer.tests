@@ -91,6 +91,41 @@ test "no flush is reported for a room that's shut off" {
   expect tab.has_text(css("dialog"), "Flushed for") == is_flushed
 }
 
+test "with no fan nothing is supplied or spent, and the fan comes back as it was" {
+  tab = open_at_end_of_day()
+  tab.click("Fine day")
+  tab.click("No fan in Design A")
+  expect totals_of_a(tab) == ["281 min a child", "0.0 kWh", "0.0 kWh"]
+  expect numbers(tab, ".side-a .supply") == [0; 9]
+  expect tab.count(css(".plan.side-a .fan")) == 0 and tab.count(css(".plan.side-b .fan")) == 1
+  expect tab.is_disabled("Fan size in Design A") and tab.is_disabled("Share for Art in Design A")
+
+  tab.click("No fan in Design A")
+  expect tab.texts(css(".plan.side-a .design-title p")) == ["2,000 L/s fan · steady flow"]
+  expect totals_of_a(tab) == ["61 min a child", "8.7 kWh", "50.4 kWh"]
+}
+
+test "nothing credits or blames the settings of a fan that isn't there" {
+  tab = open_at_end_of_day()
+  for name in ["Flush between lessons", "Heat recovery"] { tab.click("{name} in Design B") }
+  tab.type("Share for English in Design B", each("0", "60"))
+  for side in Side.all { tab.click("No fan in {side.label}") }
+
+  // This would be in a flush.
+  tab.type("Time of day", "88")
+  expect tab.texts(css(".plan .design-title p")) == ["No fan", "No fan"]
+  expect tab.is_visible("There’s no fan. Its settings are kept for when it returns.")
+  for part in [".totals", ".supply", ".reading", ".damper", ".amount"] {
+    expect tab.texts(css(".side-a {part}")) == tab.texts(css(".side-b {part}"))
+  }
+
+  tab.press_in("Explain English under Design A", "enter")
+  events = tab.texts(css("dialog li"))
+  tab.click(css("dialog .side-b"))
+  expect tab.texts(css("dialog li")) == events
+  expect tab.is_visible("From 09:00: 31 people for 55 min, with 0.0 L/s of fresh air each.")
+}
+
 pub fn expect_designers(tab: BrowserTab, scene: Scene) {
   for side in Side.all {
     (panel, plain) = (".designer.side-{side.name}", scene.model(side))

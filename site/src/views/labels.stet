@@ -14,6 +14,7 @@ pub fn amount_text(measure: Measure, amount: Int) -> Text {
 }
 
 fn describe(design: Design) -> Text {
+  if not design.has_fan { return "No fan" }
   var parts: List<Text> = ["{design.fan_size.with_commas()} L/s fan"]
   parts.push(if design.has_sensors { "CO₂ sensors" } else { "steady flow" })
   if design.has_flush { parts.push("flush") }

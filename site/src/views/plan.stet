@@ -40,7 +40,9 @@ view Drawing(side: Side) {
     }
     <building.Doors/>
     <building.Ducts airflow={@airflow}/>
-    <building.Fan size={@replay.design.fan_size} degrees={playback.time * 70.0}/>
+    if @replay.design.has_fan {
+      <building.Fan size={@replay.design.fan_size} degrees={playback.time * 70.0}/>
+    }
     for room in Room.all {
       <building.Sign room={room} ppm={@replay.ppm(room, playback.minute)} limits={study.limits}/>
     }

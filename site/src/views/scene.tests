@@ -63,6 +63,8 @@ pub fn open_scene(scene: Scene, topic: Topic) -> BrowserTab {
 }
 
 pub fn set_design(tab: BrowserTab, side: Side, design: Design) {
+  // The fan's settings can only be changed while it's there.
+  set_switch(tab, "No fan in {side.label}", false)
   tab.type("Fan size in {side.label}", "{design.fan_size}")
   for room in Room.all {
     tab.type("Share for {room.label} in {side.label}", "{design.shares[Int(room)]}")
@@ -72,9 +74,14 @@ pub fn set_design(tab: BrowserTab, side: Side, design: Design) {
     ("Flush between lessons", design.has_flush),
     ("CO₂ sensors", design.has_sensors),
     ("Heat recovery", design.has_heat_recovery),
+    ("No fan", not design.has_fan),
   ] {
-    if tab.is_checked("{name} in {side.label}") != is_on { tab.click("{name} in {side.label}") }
+    set_switch(tab, "{name} in {side.label}", is_on)
   }
+}
+
+fn set_switch(tab: BrowserTab, switch: Str, is_on: Bool) {
+  if tab.is_checked(switch) != is_on { tab.click(switch) }
 }
 
 pub fn attribute(tab: BrowserTab, selector: Str, name: Str) -> Text {

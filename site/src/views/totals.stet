@@ -26,7 +26,7 @@ pub view RunningTotals(side: Side) {
     </div>
     <div class.flushing={@is_flushing}>
       <dt>
-        if @is_flushing { "Flushing now" } else { "Fan now" }
+        if @is_flushing { "Flushing now" } else if @replay.design.has_fan { "Fan now" } else { "No fan" }
       </dt>
       <dd>{@replay.airflow(playback.minute).delivered.with_commas()} <small>" L/s"</small></dd>
     </div>
