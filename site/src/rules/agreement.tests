@@ -27,11 +27,23 @@ const samples = [
     has_sensors: true,
     has_flush: true,
   },
+  Design { fan_size: 2000, opens_windows: true, has_heat_recovery: true },
+  Design {
+    fan_size: 2400,
+    opens_windows: true,
+    opening_level: 800,
+    has_sensors: true,
+    has_flush: true,
+  },
+  Design { fan_size: 2000, opens_windows: true, opening_level: 2500, has_fan: false }.with_lock(
+    :music, true,
+  ),
 ]
 
 fn expect_same_rooms(replay: Replay, plain: Model) {
   for minute in 0..=day_length {
     expect replay.airflow(minute).supplies == plain.supplies[minute]
+    expect Room.all.map(room => replay.window_flow(room, minute)) == plain.window_air[minute]
     expect replay.flushed_rooms(minute) == Room.all.filter(room => plain.is_flushed(room, minute))
     for room in Room.all { expect replay.ppm(room, minute) == plain.ppm(room, minute) }
   }
@@ -59,6 +71,7 @@ fn expect_same(day: Day, design: Design, limits: Limits, until: Minute) {
   used = energy.used_until(replay, until)
   expect used.fan_watt_hours == plain.fan_watt_hours(until: until)
   expect used.heat_watt_hours == plain.heat_watt_hours(until: until)
+  expect used.window_watt_hours == plain.window_watt_hours(until: until)
 }
 
 test "the sample designs agree with the plain model, on every day" {

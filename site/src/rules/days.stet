@@ -103,6 +103,14 @@ pub fn Day.classes_in(self, place: Place, minute: Minute) -> List<Class> {
   Class.all.filter(class => @slot_at(class, minute).place == place)
 }
 
+pub fn Day.has_class_in(self, room: Room, minute: Minute) -> Bool {
+  Class.all.any(class => @slot_at(class, minute).place == :inside(room))
+}
+
+pub fn Day.has_exam_in(self, room: Room, minute: Minute) -> Bool {
+  Class.all.any(class => @slot_at(class, minute) == indoors(room, :exam))
+}
+
 // Children stay with their class, so no child is lost, in two places or counted twice.
 pub proof fn one_place_at_a_time(day: Day, class: Class, minute: Minute, place: Place) {
   spec times_listed = day.classes_in(place, minute).count(other => other == class)

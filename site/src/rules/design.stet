@@ -5,12 +5,17 @@ import ./school { Room, room_count }
 pub const smallest_fan = 1000
 pub const largest_fan = 5000
 pub const widest_share = 60
+pub const lowest_opening = 800
+pub const highest_opening = 2500
 
 // What the fan delivers at full speed, in liters a second.
 pub type FanSize = Int where smallest_fan <= it <= largest_fan
 
 // How far a room's damper is open. Only the proportions between the rooms matter.
 pub type Share = Int where 0 <= it <= widest_share
+
+// The reading at which teachers open windows, in ppm.
+pub type OpeningLevel = Int where lowest_opening <= it <= highest_opening
 
 pub data Design {
   fan_size: FanSize,
@@ -21,11 +26,17 @@ pub data Design {
 
   // Without a fan, the settings above are kept but do nothing.
   has_fan: Bool = true,
+
+  opens_windows: Bool = false,
+  opening_level: OpeningLevel = 1200,
+  locks: [Bool; room_count] = [false; room_count],
 }
 
 pub Design is Json
 
 pub fn Design.share(self, room: Room) -> Share { @shares[Int(room)] }
+
+pub fn Design.is_locked(self, room: Room) -> Bool { room.has_windows() and @locks[Int(room)] }
 
 // What one control does to a design.
 pub type Setting =
@@ -50,5 +61,11 @@ pub fn Design.with_setting(self, setting: Setting) -> Design {
 pub fn Design.with_share(self, room: Room, share: Share) -> Design {
   var changed = self
   changed.shares[Int(room)] = share
+  changed
+}
+
+pub fn Design.with_lock(self, room: Room, is_locked: Bool) -> Design {
+  var changed = self
+  changed.locks[Int(room)] = is_locked
   changed
 }

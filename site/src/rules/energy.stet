@@ -3,6 +3,7 @@ import ./bells { Minute }
 import ./design { Design }
 import ./replay { Replay }
 import ./days { Day }
+import ./school { Room }
 
 pub const indoor_celsius = 20
 pub const recovered_percent = 75
@@ -14,6 +15,9 @@ pub const recovery_drag_percent = 30
 pub const crawl_milliwatts = 500
 pub const flat_out_milliwatts = 2000
 
+// It takes 1.2 joules to warm a liter of air by one degree.
+const warming_decijoules = 12
+
 fn fan_watts(design: Design, flow: Int) -> Int {
   rise = flat_out_milliwatts - crawl_milliwatts
   milliwatts_each = crawl_milliwatts + rise * flow * flow / (design.fan_size * design.fan_size)
@@ -21,10 +25,15 @@ fn fan_watts(design: Design, flow: Int) -> Int {
   flow * milliwatts_each * percent / 100_000
 }
 
-// It takes 1.2 joules to warm a liter of air by one degree.
 fn heat_watts(design: Design, flow: Int, outdoor_celsius: Int) -> Int {
   percent = if design.has_heat_recovery { 100 - recovered_percent } else { 100 }
-  flow * 12 * (indoor_celsius - outdoor_celsius) * percent / 1000
+  flow * warming_decijoules * (indoor_celsius - outdoor_celsius) * percent / 1000
+}
+
+// Window air never passes the heat exchanger.
+fn window_watts(replay: Replay, minute: Minute) -> Int {
+  flow = Room.all.sum(room => replay.window_flow(room, minute))
+  flow * warming_decijoules * (indoor_celsius - replay.day.celsius) / 10
 }
 
 // Moving more air never looks cheaper, and a fan that's stopped costs nothing.
@@ -37,19 +46,25 @@ pub proof fn more_air_costs_more(design: Design, day: Day, less: u16, more: u16)
     <= heat_watts(design, more, day.celsius)
 }
 
-pub data Energy { fan_watt_hours: Int, heat_watt_hours: Int }
+// `window_watt_hours` is the windows' part of `heat_watt_hours`.
+pub data Energy { fan_watt_hours: Int, heat_watt_hours: Int, window_watt_hours: Int = 0 }
 
 pub fn tenths_of_kwh(watt_hours: Int) -> Int { (watt_hours + 50) / 100 }
 
 pub fn used_until(replay: Replay, until: Minute) -> Energy {
-  var fan = 0, heat = 0
+  var fan = 0, heat = 0, windows = 0
   for minute in 0..until {
     flow = replay.airflow(minute).delivered
     fan += fan_watts(replay.design, flow)
     heat += heat_watts(replay.design, flow, replay.day.celsius)
+    windows += window_watts(replay, minute)
   }
 
-  Energy { fan_watt_hours: fan / 60, heat_watt_hours: heat / 60 }
+  Energy {
+    fan_watt_hours: fan / 60,
+    heat_watt_hours: (heat + windows) / 60,
+    window_watt_hours: windows / 60,
+  }
 }
 
 test "a steady fan uses the same energy every hour" {

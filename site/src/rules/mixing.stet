@@ -21,7 +21,7 @@ pub spec fn nearest_ppm(excess: Int) -> Int {
 }
 
 // Stirs in a minute's breath and fresh air, and lets as much of the mixture out again. `supply` is
-// in liters a second, and `breath` in milliliters.
+// the fan's air and the windows', in liters a second, and `breath` is in milliliters.
 pub fn mix(room: Room, excess: Excess, supply: Int, breath: Int) -> Excess {
   require supply >= 0 and breath >= 0
 

@@ -1,7 +1,7 @@
 // A slow, plain version of the model, for the tests to compare with. It follows the Assumptions tab
 // and README.md. From the rules it takes only the invented facts: the school's tables, the bells,
-// and each day's timetable, visitors and temperature. Keep it from calling anything else there, or
-// one slip would change both.
+// and each day's timetable, visitors, rain and temperature. Keep it from calling anything else
+// there, or one slip would change both.
 //
 // It also works out the figures that other tests quote. For the Whales' wet day under design A:
 //
@@ -11,7 +11,7 @@ import ./bells { Session }
 import ./days { Day }
 import ./design { Design }
 import ./limits { Limits }
-import ./school { Class, Room, Slot }
+import ./school { Activity, Class, Room, Slot }
 
 // Each list has a row for every minute from 08:30 to 15:30, with a number for every room. A level
 // is in parts per billion above outdoor air.
@@ -21,6 +21,7 @@ pub data Model {
   breathed: List<List<Int>> = [],
   levels: List<List<Int>> = [],
   supplies: List<List<Int>> = [],
+  window_air: List<List<Int>> = [],
 }
 
 pub fn Model.new(day: Day, design: Design) -> Model {
@@ -32,6 +33,7 @@ pub fn Model.new(day: Day, design: Design) -> Model {
     }))
 
     model.supplies.push(model.share_out(minute))
+    model.window_air.push(Room.all.map(room => model.let_in(room, minute)))
   }
 
   model
@@ -74,7 +76,7 @@ fn Model.level(self, room: Room, minute: Int) -> Int { @levels[minute][Int(room)
 fn Model.stir(self, room: Room, level: Int, minute: Int, is_empty: Bool = false) -> Int {
   breath = if is_empty { 0 } else { @breathed[minute][Int(room)] }
   liters = room.cubic_meters * 1000
-  fresh_air = 60 * @supplies[minute][Int(room)] + 60 * room.leak
+  fresh_air = 60 * (@supplies[minute][Int(room)] + @window_air[minute][Int(room)] + room.leak)
   (level * liters + breath * 1_000_000) / (liters + fresh_air)
 }
 
@@ -132,6 +134,27 @@ fn Model.share_out(self, minute: Int) -> List<Int> {
   }))
 
   Room.all.map(room => usual[Int(room)] + extra[Int(room)])
+}
+
+pub fn activities_in(day: Day, room: Room, minute: Int) -> List<Activity> {
+  slots: List<Slot> = Class.all.map(class => whereabouts(day, class, minute))
+  slots.filter(slot => slot.place == :inside(room)).map(slot => slot.activity)
+}
+
+fn Model.let_in(self, room: Room, minute: Int) -> Int {
+  if not @design.opens_windows or room == :corridor or @design.locks[Int(room)] { return 0 }
+  activities = activities_in(@day, room, minute)
+  if activities.is_empty() or activities.has(:exam) { return 0 }
+
+  var is_open = minute > 0 and @window_air[minute - 1][Int(room)] > 0
+  over = @ppm(room, minute) - @design.opening_level
+  if over >= 0 { is_open = true }
+  if over <= -300 { is_open = false }
+  if not is_open { return 0 }
+
+  (rain_start, rain_end) = @day.rain() else (0, 0)
+  thirds = if rain_start <= minute < rain_end or @day.celsius <= 4 { 1 } else { 3 }
+  thirds * if room == :hall { 200 } else { 50 }
 }
 
 // What a room would read, with the same airflow, if nobody had breathed in it since `emptied`.
@@ -208,6 +231,13 @@ pub fn Model.fan_watt_hours(self, until: Int = 420) -> Int {
 pub fn Model.heat_watt_hours(self, until: Int = 420) -> Int {
   saving = if @design.has_heat_recovery { 4 } else { 1 }
   @supplies[..until].sum(rooms => rooms.sum() * (20 - @day.celsius) * 6 / (5 * saving)) / 60
+    + @window_watt_hours(until: until)
+}
+
+pub fn Model.window_watt_hours(self, until: Int = 420) -> Int {
+  liters = @window_air[..until].sum(rooms => rooms.sum() * 60)
+  joules = liters * (20 - @day.celsius) * 6 / 5
+  joules / 3600
 }
 
 pub fn kwh(watt_hours: Int) -> Text { "{(F64(rounded(watt_hours, 100)) / 10.0).to_fixed(1)} kWh" }

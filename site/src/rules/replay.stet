@@ -6,10 +6,11 @@ import ./design { Design }
 import ./fan { Airflow }
 import ./mixing { Excess }
 import ./school { Class, Room, room_count }
+import ./windows { Opening }
 
 // The air in each room as a minute begins, and the breath and fresh air that the minute adds.
-data Frame { excess: List<Excess>, breath: List<Size>, airflow: Airflow }
-  where excess.size == room_count and breath.size == room_count
+data Frame { excess: List<Excess>, breath: List<Size>, airflow: Airflow, openings: List<Opening> }
+  where excess.size == room_count and breath.size == room_count and openings.size == room_count
 
 pub type Replay { pub readonly day: Day, pub readonly design: Design, frames: List<Frame> }
   claim @frames.size == day_length + 1
@@ -54,8 +55,8 @@ spec fn Frame.leads_to(self, next: [Excess]) -> Bool {
   opaque
 
   next.size == room_count and every room: Room {
-    next[Int(room)]
-      == mixing.mixed(room, @excess[Int(room)], @airflow.supply(room), @breath[Int(room)])
+    fresh_air = @airflow.supply(room) + @openings[Int(room)].flow(room)
+    next[Int(room)] == mixing.mixed(room, @excess[Int(room)], fresh_air, @breath[Int(room)])
   }
 }
 
@@ -64,27 +65,39 @@ pub fn Replay.new(day: Day, design: Design) -> Replay {
 
   var frames = List<Frame>()
   var excess: List<Excess> = List.filled(room_count, 0)
+  var openings = List.filled(room_count, Opening.shut)
   for minute in 0..=day_length {
     invariant every level in (if minute == 0 { excess } else { frames[0].excess }) { level == 0 }
     invariant if minute > 0 { frames[minute - 1].leads_to(excess) }
 
-    frame = Frame(day, design, minute, excess)
+    frame = Frame(day, design, minute, excess, openings)
     excess = frame.next_excess()
+    openings = frame.openings
     frames.push(frame)
   }
 
   Replay { day, design, frames }
 }
 
-fn Frame.new(day: Day, design: Design, minute: Minute, take excess: List<Excess>) -> Frame {
+fn Frame.new(
+  day: Day,
+  design: Design,
+  minute: Minute,
+  take excess: List<Excess>,
+  before: [Opening],
+) -> Frame {
   claim result.excess == old excess and result.airflow.delivered <= design.fan_size
   claim result.has_breath_of(day, minute) and result.runs_fan_of(day, design, minute)
   claim result.keeps_schedule_of(day, design, minute)
 
   flushed = flushed_rooms(day, design, minute)
   prove if flushed.size > 0 { is_due_a_flush(day, design, flushed[0], minute) }
-  airflow = fan.airflow(design, excess.map(level => mixing.to_ppm(level)), flushed)
-  Frame { excess, breath: Room.all.map(room => day.breath(room, minute)), airflow }
+  readings = excess.map(level => mixing.to_ppm(level))
+  airflow = fan.airflow(design, readings, flushed)
+  openings: List<Opening> = Room.all.map(
+    room => windows.decide(day, design, room, minute, readings[Int(room)], before[Int(room)])
+  )
+  Frame { excess, breath: Room.all.map(room => day.breath(room, minute)), airflow, openings }
 }
 
 fn Frame.next_excess(self) -> List<Excess> {
@@ -93,10 +106,14 @@ fn Frame.next_excess(self) -> List<Excess> {
   Room.all.map(room => @stir(room, @excess[Int(room)]))
 }
 
-fn Frame.stir(self, room: Room, level: Excess) -> Excess {
-  claim result == mixing.mixed(room, level, @airflow.supply(room), @breath[Int(room)])
+fn Frame.fresh_air(self, room: Room) -> Int {
+  @airflow.supply(room) + @openings[Int(room)].flow(room)
+}
 
-  mixing.mix(room, level, @airflow.supply(room), @breath[Int(room)])
+fn Frame.stir(self, room: Room, level: Excess) -> Excess {
+  claim result == mixing.mixed(room, level, @fresh_air(room), @breath[Int(room)])
+
+  mixing.mix(room, level, @fresh_air(room), @breath[Int(room)])
 }
 
 // A flush lasts for a changeover, and clears the rooms that were in use just before it. It's
@@ -141,6 +158,14 @@ pub proof fn lessons_are_quiet(replay: Replay, class: Class, session: Session, m
   claim replay.airflow(minute).delivered <= fan.quiet_flow(replay.design)
 }
 
+pub fn Replay.opening(self, room: Room, minute: Minute) -> Opening {
+  @frames[minute].openings[Int(room)]
+}
+
+pub fn Replay.window_flow(self, room: Room, minute: Minute) -> Int {
+  @opening(room, minute).flow(room)
+}
+
 pub fn Replay.excess(self, room: Room, minute: Minute) -> Excess {
   @frames[minute].excess[Int(room)]
 }
@@ -155,17 +180,19 @@ pub fn Replay.stir(self, room: Room, level: Excess, minute: Minute) -> Excess {
   @frames[minute].stir(room, level)
 }
 
-// A room is mixed with the supply that's shown at its vent, and the breath of whoever is there.
+// A room is mixed with the air that's shown at its vent and its windows, and the breath of whoever
+// is there.
 pub spec fn Replay.stirred(self, room: Room, level: Int, minute: Minute) -> Int {
   opaque
 
   require level >= 0
   claim result >= 0
 
-  mixing.mixed(room, level, @airflow(minute).supply(room), @day.breathed_into(room, minute))
+  fresh_air = @airflow(minute).supply(room) + @window_flow(room, minute)
+  mixing.mixed(room, level, fresh_air, @day.breathed_into(room, minute))
 }
 
-pub proof fn mixing_uses_the_vents(replay: Replay, room: Room, minute: Minute) {
+pub proof fn mixing_uses_vents_and_windows(replay: Replay, room: Room, minute: Minute) {
   require minute < day_length
   claim replay.excess(room, minute + 1) == replay.stirred(room, replay.excess(room, minute), minute)
 
@@ -189,12 +216,12 @@ pub proof fn fresh_start_helps(replay: Replay, room: Room, start: Minute, end: M
 
   if start < end {
     fresh_start_helps(replay, room, start, end - 1)
-    mixing_uses_the_vents(replay, room, end - 1)
+    mixing_uses_vents_and_windows(replay, room, end - 1)
     mixing.a_gap_never_grows(
       room,
       replay.excess_since(room, start, end - 1),
       replay.excess(room, end - 1),
-      replay.airflow(end - 1).supply(room),
+      replay.airflow(end - 1).supply(room) + replay.window_flow(room, end - 1),
       replay.day.breathed_into(room, end - 1),
     )
   }
@@ -203,7 +230,7 @@ pub proof fn fresh_start_helps(replay: Replay, room: Room, start: Minute, end: M
 // What's left of some part of a room's carbon dioxide, after one minute's fresh air. Every part is
 // diluted alike, which is what lets a reading be traced back to those who breathed it out.
 pub fn Replay.dilute(self, room: Room, part: Excess, minute: Minute) -> Excess {
-  mixing.mix(room, part, @airflow(minute).supply(room), 0)
+  mixing.mix(room, part, @frames[minute].fresh_air(room), 0)
 }
 
 // A room's ppm at every minute of the day.

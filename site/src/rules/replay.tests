@@ -28,12 +28,25 @@ test "rain changes nothing until it keeps someone in" {
   expect wet.ppm(:music, 255) > fine.ppm(:music, 255) + 500
 }
 
-test "on a steady fan, a flush never makes any room worse" (day: Day, design: Design) {
+test "on a steady fan, a flush makes no room worse, except by its windows" (
+  day: Day,
+  design: Design,
+) {
   plain = Design { ..design, has_sensors: false, has_flush: false }
   (before, after) = (Replay(day, plain), Replay(day, Design { ..plain, has_flush: true }))
   for room in Room.all {
-    for minute in 0..=day_length { expect after.ppm(room, minute) <= before.ppm(room, minute) }
+    for minute in 0..=day_length {
+      expect after.ppm(room, minute) <= before.ppm(room, minute)
+      if after.window_flow(room, minute) < before.window_flow(room, minute) { break }
+    }
   }
+}
+
+test "a flush can put off opening the windows, and so leave a room worse for a while" {
+  aired = Design { ..steady, opens_windows: true }
+  both = [aired, Design { ..aired, has_flush: true }].map(design => Replay(:fine, design))
+  expect both.map(replay => replay.opening(:english, 110)) == [:wide, :shut]
+  expect both.map(replay => replay.ppm(:english, 110)) == [1153, 1186]
 }
 
 test "all the breath in a room is either still there or was carried out" (
@@ -47,7 +60,8 @@ test "all the breath in a room is either still there or was carried out" (
     before = replay.frames[minute].excess[Int(room)]
     after = replay.frames[minute + 1].excess[Int(room)]
     breathed = day.crowd(room, minute).breath() * 1_000_000
-    liters_out = (replay.airflow(minute).supply(room) + room.leak) * 60
+    fresh_air = replay.airflow(minute).supply(room) + replay.window_flow(room, minute)
+    liters_out = (fresh_air + room.leak) * 60
 
     // Rounding loses less than one part per billion of the mixture.
     lost = before * room_liters + breathed - after * room_liters - after * liters_out
