@@ -37,7 +37,12 @@ fn perform(tab: BrowserTab, edit scene: Scene, step: Step) {
     }
     :redesign(side, design) => {
       // The sliders move in steps of 100 L/s and 50 ppm.
-      scene.designs[Int(side)] = Design { ..design, fan_size: design.fan_size / 100 * 100 }
+      scene.designs[Int(side)] = Design {
+        ..design,
+        fan_size: design.fan_size / 100 * 100,
+        opening_level: design.opening_level / 50 * 50,
+      }
+
       tab.click(Topic.designs.label)
       set_design(tab, side, scene.designs[Int(side)])
     }
@@ -98,6 +103,7 @@ test "playing and rewinding among changes leave no trace on any topic" {
       :play(:slow),
       :redesign(:b, Design { fan_size: 1200, has_sensors: true, has_flush: true }),
       :play(:fastest),
+      :redesign(:a, Design { fan_size: 2000, opens_windows: true }),
       :choose(:concert),
       :seek(40),
       :judge_by(Limits { stuffy: 1700, stale: 2000 }),
@@ -138,7 +144,17 @@ test "a meeting with every kind of step, in a random order, ends with the model'
     share = if rng.below(5) == 0 { 0 } else { rng.below(61) }
   }
 
+  var aired = Design {
+    ..design,
+    has_fan: seed % 3 > 0,
+    opens_windows: true,
+    opening_level: 800 + 50 * rng.below(35),
+  }
+
+  for edit is_locked in aired.locks { is_locked = rng.below(4) == 0 }
+
   steps.push(:redesign(Side.all[seed % 2], design))
+  steps.push(:redesign(Side.all[1 - seed % 2], aired))
   rng.shuffle(edit steps)
   hold_meeting(steps, [Topic.all[seed % 4]])
 }

@@ -65,6 +65,41 @@ test "a saved fan that's out of range isn't loaded" {
   expect descriptions(tab)[0] == "{shown} L/s fan · steady flow"
 }
 
+fn expect_aired(tab: BrowserTab, side: Side) {
+  expect descriptions(tab)[Int(side)]
+    == "3,100 L/s fan · steady flow · flush · windows open at 1,000 ppm · 1 room locked"
+  expect tab.is_checked("Lock Art windows in {side.label}")
+}
+
+test "a design from before windows loads, and its windows are saved, copied, reset and undone" {
+  shares = `"shares":[10,10,10,12,10,10,10,36,12]`
+  a = `{"fan_size":3100,?,"has_sensors":false,"has_flush":true,"has_heat_recovery":false}`
+  b = `{"fan_size":2400,?,"has_sensors":true,"has_flush":false,"has_heat_recovery":false}`
+  saved = `{"designs":[` + "{a},{b}" + `],"limits":{"stuffy":1000,"stale":1400}}`
+  tab = open_blank_tab()
+  tab.store(:local, "study", saved.replace("?", shares))
+  tab.visit("/")
+  tab.click("Change the designs")
+  expect descriptions(tab)[0] == "3,100 L/s fan · steady flow · flush"
+  expect tab.value("Stale threshold") == "1400"
+  expect tab.value("Windows open at, in Design A") == "1200"
+  expect not tab.is_checked("Teachers open windows in Design A")
+
+  tab.click("Teachers open windows in Design A")
+  tab.type("Windows open at, in Design A", "1000")
+  tab.click("Lock Art windows in Design A")
+  tab.reload()
+  tab.click("Change the designs")
+  expect_aired(tab, :a)
+
+  tab.click("Reset Design A")
+  expect saved_in(tab).designs == first_designs
+  tab.click("Undo")
+  expect_aired(tab, :a)
+  tab.click("Copy from A")
+  expect_aired(tab, :b)
+}
+
 fn undo_oldest(tab: BrowserTab) {
   tab.press_in(css(".toast:last-child button", text: "Undo"), "enter")
 }
@@ -120,8 +155,20 @@ fn save_unheard(tab: BrowserTab, work: Saved) {
 
 const prepared = Saved {
   designs: [
-    Design { fan_size: 3300, shares: [7; 9], has_sensors: true, has_flush: true },
-    Design { fan_size: 1700, shares: [9; 9], has_flush: true, has_heat_recovery: true },
+    Design {
+      fan_size: 3300,
+      shares: [7; 9],
+      has_sensors: true,
+      has_flush: true,
+      opening_level: 900,
+    }.with_lock(:math, true),
+    Design {
+      fan_size: 1700,
+      shares: [9; 9],
+      has_flush: true,
+      has_heat_recovery: true,
+      opening_level: 2000,
+    }.with_lock(:hall, true),
   ],
   limits: Limits { stuffy: 900, stale: 2000 },
 }
@@ -143,6 +190,10 @@ type Control =
   | flush
   | sensors
   | recovery
+  | no_fan
+  | windows
+  | opening_level
+  | lock
   | stuffy
   | stale
   | reset_and_undo
@@ -165,6 +216,10 @@ test "in a tab that slept, each control changes its own setting and no other" {
     :flush => design.has_flush = flip(tab, "Flush between lessons in {side.label}")
     :sensors => design.has_sensors = flip(tab, "CO₂ sensors in {side.label}")
     :recovery => design.has_heat_recovery = flip(tab, "Heat recovery in {side.label}")
+    :no_fan => design.has_fan = not flip(tab, "No fan in {side.label}")
+    :windows => design.opens_windows = flip(tab, "Teachers open windows in {side.label}")
+    :opening_level => design.opening_level = slide(tab, "Windows open at, in {side.label}", 1450)
+    :lock => design.locks[6] = flip(tab, "Lock Art windows in {side.label}")
     :stuffy => due.limits = Limits { stuffy: slide(tab, "Stuffy threshold", 800), stale: 2000 }
     :stale => due.limits = Limits { stuffy: 900, stale: slide(tab, "Stale threshold", 1750) }
     :reset_and_undo => {

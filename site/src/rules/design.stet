@@ -46,6 +46,9 @@ pub type Setting =
   | flush(Bool)
   | heat_recovery(Bool)
   | fan(Bool)
+  | windows(Bool)
+  | opening_level(OpeningLevel)
+  | lock(Room, Bool)
 
 pub fn Design.with_setting(self, setting: Setting) -> Design {
   match setting {
@@ -55,6 +58,9 @@ pub fn Design.with_setting(self, setting: Setting) -> Design {
     :flush(has_flush) => Design { ..self, has_flush }
     :heat_recovery(has_heat_recovery) => Design { ..self, has_heat_recovery }
     :fan(has_fan) => Design { ..self, has_fan }
+    :windows(opens_windows) => Design { ..self, opens_windows }
+    :opening_level(opening_level) => Design { ..self, opening_level }
+    :lock(room, is_locked) => @with_lock(room, is_locked)
   }
 }
 

@@ -18,5 +18,12 @@ input[type="range"] { width: 100%; min-width: 0; min-height: 1.5rem; margin: 0; 
 svg { width: 100%; height: 0.9rem; border-radius: 4px; shape-rendering: crispEdges; }
 rect { fill: var(--air); }
 
-footer { display: flex; flex-wrap: wrap; align-items: center; gap: 0.4rem; margin-top: 0.5rem; }
-footer p { flex: 1 1 16rem; margin: 0; font-size: 0.875rem; }
+p { margin: 0.25rem 0 0.6rem; font-size: 0.875rem; }
+
+.windows { display: grid; gap: 0.3rem; padding-top: 0.75rem; border-top: 1px solid var(--border); }
+.windows > label { justify-self: start; }
+.opening-level { grid-template-columns: 4.25rem minmax(0, 1fr) 5rem; }
+.locks { grid-template-columns: 4.25rem minmax(0, 1fr); align-items: start; }
+.locks div { display: grid; grid-template-columns: repeat(auto-fill, minmax(max(5.5rem, 22%), 1fr)); gap: 0.4rem; }
+
+footer { display: flex; justify-content: end; gap: 0.4rem; margin-top: 0.75rem; }

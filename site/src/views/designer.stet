@@ -1,6 +1,8 @@
 // The controls for one design.
 import ../rules/bells { day_length }
-import ../rules/design { Design, largest_fan, smallest_fan, widest_share }
+import ../rules/design {
+  Design, highest_opening, largest_fan, lowest_opening, smallest_fan, widest_share,
+}
 import ../rules/fan
 import ../rules/replay { Side }
 import ../rules/school { Room }
@@ -16,6 +18,7 @@ pub view Designer(side: Side) {
     <FanSize side={side} current={@current}/>
     <Switches side={side} current={@current}/>
     <Dampers side={side} current={@current}/>
+    <Windows side={side} current={@current}/>
     <Footer side={side} current={@current}/>
   </section>
 }
@@ -99,23 +102,64 @@ view Dampers(side: Side, current: Design) {
       <DayStrip side={side} room={room}/>
     </div>
   }
+  <p class="muted">
+    if not current.has_fan {
+      "There’s no fan. Its settings are kept for when it returns."
+    } else if @schedule.sum() == 0 {
+      "Every room is shut off, so the fan delivers nothing."
+    } else {
+      "The rooms share {@schedule.sum().with_commas()} L/s, the fan’s quiet speed."
+    }
+  </p>
+}
+
+view Windows(side: Side, current: Design) {
+  <div class="windows">
+    <Switch
+      side={side}
+      name="Teachers open windows"
+      hint="Open a room’s windows when its air reaches the level below, except in an exam"
+      is_on={current.opens_windows}
+      on.flip={study.adjust_design(side, :windows(value))}
+    />
+    <div class="setting opening-level" class.muted={not current.opens_windows}>
+      <b>"Open at"</b>
+      <input
+        type="range"
+        aria-label="Windows open at, in {side.label}"
+        aria-valuetext="{current.opening_level} ppm"
+        min={lowest_opening}
+        max={highest_opening}
+        step="50"
+        value={current.opening_level}
+        on.input={study.adjust_design(side, :opening_level(value))}
+      />
+      <b class="flow-rate">"{current.opening_level.with_commas()} ppm"</b>
+    </div>
+    <div class="setting locks" class.muted={not current.opens_windows}>
+      <b>"Locked"</b>
+      <div>
+        for room in Room.all.filter(it => it.has_windows()) {
+          <label>
+            <input
+              type="checkbox"
+              aria-label="Lock {room.label} windows in {side.label}"
+              checked={current.is_locked(room)}
+              on.change={study.adjust_design(side, :lock(room, checked))}
+            />
+            {room.label}
+          </label>
+        }
+      </div>
+    </div>
+  </div>
 }
 
 view Footer(side: Side, current: Design) {
-  live total = fan.schedule(current).sum()
   live first = study.first_designs[Int(side)]
   live other = study.design_of(side.other())
 
   <footer>
-    <p class="muted">
-      if not current.has_fan {
-        "There’s no fan. Its settings are kept for when it returns."
-      } else if @total == 0 {
-        "Every room is shut off, so the fan delivers nothing."
-      } else {
-        "The rooms share {@total.with_commas()} L/s, the fan’s quiet speed."
-      }
-    </p>
     <button
       class="small"
       disabled={current == @other}

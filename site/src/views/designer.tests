@@ -126,6 +126,26 @@ test "nothing credits or blames the settings of a fan that isn't there" {
   expect tab.is_visible("From 09:00: 31 people for 55 min, with 0.0 L/s of fresh air each.")
 }
 
+test "the summary line says when windows open, how many are locked, and that there's no fan" {
+  tab = open_at_end_of_day()
+  summary = css(".plan.side-a .design-title p")
+  tab.click("Teachers open windows in Design A")
+  expect tab.texts(summary) == ["2,000 L/s fan · steady flow · windows open at 1,200 ppm"]
+  tab.click("No fan in Design A")
+  for room in Room.all[..7] { tab.click("Lock {room.label} windows in Design A") }
+  expect tab.texts(summary) == ["No fan · windows open at 1,200 ppm · 7 rooms locked"]
+  tab.click("Lock Hall windows in Design A")
+  expect tab.texts(summary) == ["No fan · windows all locked"]
+  expect tab.count(css(".side-a .locks input")) == 8
+}
+
+test "the opening level runs from 800 to 2,500 ppm in steps of 50" {
+  tab = open_at_end_of_day()
+  for (name, number) in [("min", "800"), ("max", "2500"), ("step", "50")] {
+    expect tab.attribute("Windows open at, in Design B", name) == number
+  }
+}
+
 pub fn expect_designers(tab: BrowserTab, scene: Scene) {
   for side in Side.all {
     (panel, plain) = (".designer.side-{side.name}", scene.model(side))

@@ -3,6 +3,7 @@ import ../rules/design { Design }
 import ../rules/energy
 import ../rules/outcome { Measure }
 import ../rules/replay { Side }
+import ../rules/school { Room }
 import ../study
 
 fn tenths_text(tenths: Int) -> Text { "{tenths / 10}.{tenths % 10}" }
@@ -13,13 +14,25 @@ pub fn amount_text(measure: Measure, amount: Int) -> Text {
   if measure == :stale { "{amount} min" } else { "{tenths_text(amount)} kWh" }
 }
 
-fn describe(design: Design) -> Text {
+fn describe_fan(design: Design) -> Text {
   if not design.has_fan { return "No fan" }
   var parts: List<Text> = ["{design.fan_size.with_commas()} L/s fan"]
   parts.push(if design.has_sensors { "CO₂ sensors" } else { "steady flow" })
   if design.has_flush { parts.push("flush") }
   if design.has_heat_recovery { parts.push("heat recovery") }
   parts.join(" · ")
+}
+
+fn describe_windows(design: Design) -> Text {
+  locked = Room.all.count(room => design.is_locked(room))
+  if locked == Room.all.count(room => room.has_windows()) { return "windows all locked" }
+  opening = "windows open at {design.opening_level.with_commas()} ppm"
+  if locked == 0 { opening } else { "{opening} · {locked.with_noun("room", "rooms")} locked" }
+}
+
+fn describe(design: Design) -> Text {
+  fan = describe_fan(design)
+  if design.opens_windows { "{fan} · {describe_windows(design)}" } else { fan }
 }
 
 pub view DesignTitle(side: Side) {

@@ -1,4 +1,5 @@
-.plan { display: grid; gap: 0.6rem; align-content: start; padding: 0.75rem; }
+/* The two plans stay level, even if only one's summary runs to a second line. */
+.plan { display: grid; grid-row: span 3; grid-template-rows: subgrid; gap: 0.6rem; padding: 0.75rem; }
 svg { display: block; width: 100%; border-radius: 10px; user-select: none; }
 
 [role="button"] { cursor: pointer; }

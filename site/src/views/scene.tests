@@ -46,6 +46,14 @@ pub fn unusual(day: Day) -> Scene {
   }
 }
 
+// The same with windows, which open at different levels and have different locks. A has no fan.
+pub fn with_windows(day: Day) -> Scene {
+  scene = unusual(day)
+  a = Design { ..scene.designs[0], opens_windows: true, opening_level: 1650, has_fan: false }
+  b = Design { ..scene.designs[1], opens_windows: true, opening_level: 1050 }
+  Scene { ..scene, designs: [a.with_lock(:art, true), b.with_lock(:english, true)] }
+}
+
 // The day, thresholds and time are set once the topic is open, so its views have to follow them.
 pub fn open_scene(scene: Scene, topic: Topic) -> BrowserTab {
   tab = open_tab("/")
@@ -66,14 +74,19 @@ pub fn set_design(tab: BrowserTab, side: Side, design: Design) {
   // The fan's settings can only be changed while it's there.
   set_switch(tab, "No fan in {side.label}", false)
   tab.type("Fan size in {side.label}", "{design.fan_size}")
+  tab.type("Windows open at, in {side.label}", "{design.opening_level}")
   for room in Room.all {
     tab.type("Share for {room.label} in {side.label}", "{design.shares[Int(room)]}")
+    if room != :corridor {
+      set_switch(tab, "Lock {room.label} windows in {side.label}", design.locks[Int(room)])
+    }
   }
 
   for (name, is_on) in [
     ("Flush between lessons", design.has_flush),
     ("CO₂ sensors", design.has_sensors),
     ("Heat recovery", design.has_heat_recovery),
+    ("Teachers open windows", design.opens_windows),
     ("No fan", not design.has_fan),
   ] {
     set_switch(tab, "{name} in {side.label}", is_on)
