@@ -52,14 +52,16 @@ fn expect_same_rooms(replay: Replay, plain: Model) {
 fn expect_same_classes(replay: Replay, plain: Model, limits: Limits, until: Minute) {
   breathed = Exposure(replay)
   expect breathed.stale_per_child(until, limits) == plain.stale_per_child(limits, until: until)
+  expect breathed.draft_per_child(until) == plain.draft_per_child(until: until)
   for class in Class.all {
     for minute, breath in breathed.of_class(class) {
       expect breath.ppm == plain.air(class, minute)
       expect breath.ppm - breath.inherited == plain.air_from_fresh(class, minute)
     }
 
-    Minutes { fresh, stuffy, stale, inherited } = plain.minutes(class, limits)
-    expect tally(breathed.of_class(class), limits) == Tally { fresh, stuffy, stale, inherited }
+    Minutes { fresh, stuffy, stale, inherited, draft } = plain.minutes(class, limits)
+    expect tally(breathed.of_class(class), limits)
+      == Tally { fresh, stuffy, stale, inherited, draft }
   }
 }
 

@@ -7,9 +7,12 @@ import ./replay { Replay, fresh_start_helps }
 import ./school { Class, Room, Slot }
 import ./spells { Spell, spells }
 
+// On a day that's colder than this, an open window makes a cold draft.
+pub const draft_below_celsius = 12
+
 // The air in one minute. `inherited` is how many of its ppm were left by whatever happened in the
 // room before the class's current stay began.
-pub data Breath { ppm: Int, inherited: Int }
+pub data Breath { ppm: Int, inherited: Int, is_in_draft: Bool = false }
 
 // A stay lasts for as long as the class is doing one thing in one place.
 pub fn stays(day: Day, class: Class) -> List<Spell<Slot>> {
@@ -22,6 +25,10 @@ pub fn breaths(replay: Replay, class: Class) -> List<Breath> {
   claim every minute in 0..day_length { result[minute].ppm == air_around(replay, class, minute) }
   claim every minute in 0..day_length {
     result[minute].ppm - result[minute].inherited == air_after_fresh_start(replay, class, minute)
+  }
+
+  claim every minute in 0..day_length {
+    result[minute].is_in_draft == has_draft(replay, class, minute)
   }
 
   var taken = List<Breath>()
@@ -37,6 +44,10 @@ pub fn breaths(replay: Replay, class: Class) -> List<Breath> {
 
     invariant every earlier in 0..minute {
       taken[earlier].ppm - taken[earlier].inherited == air_after_fresh_start(replay, class, earlier)
+    }
+
+    invariant every earlier in 0..minute {
+      taken[earlier].is_in_draft == has_draft(replay, class, earlier)
     }
 
     invariant if minute == 0 {
@@ -55,7 +66,9 @@ pub fn breaths(replay: Replay, class: Class) -> List<Breath> {
       own = replay.stir(room, if last_slot == slot { own } else { 0 }, minute)
       prove own == replay.excess_since(room, stay_start(replay.day, class, minute), minute + 1)
       ppm = replay.ppm(room, minute + 1)
-      taken.push(Breath { ppm, inherited: ppm - mixing.to_ppm(own) })
+      is_in_draft =
+        replay.day.celsius < draft_below_celsius and replay.opening(room, minute) != :shut
+      taken.push(Breath { ppm, inherited: ppm - mixing.to_ppm(own), is_in_draft })
     } else {
       taken.push(Breath { ppm: outdoor_ppm, inherited: 0 })
     }
@@ -73,6 +86,11 @@ spec fn air_around(replay: Replay, class: Class, minute: Minute) -> Int {
     :inside(room) => mixing.nearest_ppm(replay.excess(room, minute + 1))
     :playground | :away => outdoor_ppm
   }
+}
+
+spec fn has_draft(replay: Replay, class: Class, minute: Minute) -> Bool {
+  :inside(room) = replay.day.slot_at(class, minute).place else return false
+  replay.day.celsius < 12 and replay.opening(room, minute) is :ajar | :wide
 }
 
 // When the class began what it's doing in this minute.
@@ -108,8 +126,9 @@ pub proof fn no_false_blame(replay: Replay, class: Class, minute: Minute, room: 
 }
 
 // Minutes in each kind of air. `inherited` counts the stale ones that wouldn't have been stale if
-// the class had found the room full of outdoor air.
-pub data Tally { fresh: Int, stuffy: Int, stale: Int, inherited: Int }
+// the class had found the room full of outdoor air. `draft` counts those in a cold draft, whatever
+// their air.
+pub data Tally { fresh: Int, stuffy: Int, stale: Int, inherited: Int, draft: Int = 0 }
 
 pub fn tally(taken: [Breath], limits: Limits) -> Tally {
   claim result.stale == taken.count(breath => breath.ppm >= limits.stale)
@@ -118,9 +137,11 @@ pub fn tally(taken: [Breath], limits: Limits) -> Tally {
   claim result.inherited
     == taken.count(breath => breath.ppm - breath.inherited < limits.stale <= breath.ppm)
   claim 0 <= result.inherited <= result.stale
+  claim result.draft == taken.count(breath => breath.is_in_draft)
 
   var total = Tally { fresh: 0, stuffy: 0, stale: 0, inherited: 0 }
   for breath in taken {
+    if breath.is_in_draft { total.draft += 1 }
     match limits.judge(breath.ppm) {
       :fresh => total.fresh += 1
       :stuffy => total.stuffy += 1
@@ -156,7 +177,25 @@ pub fn Exposure.stale_per_child(self, until: Minute, limits: Limits) -> Int {
   claim (result * school.roll - total).abs() * 2 <= school.roll
     or (result == 1 and total < school.roll)
 
-  child_minutes =
-    Class.all.sum(class => class.children * tally(@of_class(class)[..until], limits).stale)
+  per_child(Class.all.sum(class => class.children * tally(@of_class(class)[..until], limits).stale))
+}
+
+// The same for minutes in a cold draft.
+pub fn Exposure.draft_per_child(self, until: Minute) -> Int {
+  spec total = Class.all.sum(
+    class => class.children * @of_class(class)[..until].count(breath => breath.is_in_draft)
+  )
+  claim (result == 0) == (total == 0)
+  claim (result * school.roll - total).abs() * 2 <= school.roll
+    or (result == 1 and total < school.roll)
+
+  per_child(
+    Class.all.sum(
+      class => class.children * @of_class(class)[..until].count(breath => breath.is_in_draft)
+    )
+  )
+}
+
+fn per_child(child_minutes: Int) -> Int {
   if child_minutes == 0 { 0 } else { max(1, (child_minutes + school.roll / 2) / school.roll) }
 }

@@ -189,7 +189,13 @@ pub fn word(ppm: Int, limits: Limits) -> Text {
   if ppm < limits.stuffy { "fresh" } else if ppm < limits.stale { "stuffy" } else { "stale" }
 }
 
-pub data Minutes { fresh: Int = 0, stuffy: Int = 0, stale: Int = 0, inherited: Int = 0 }
+pub data Minutes {
+  fresh: Int = 0,
+  stuffy: Int = 0,
+  stale: Int = 0,
+  inherited: Int = 0,
+  draft: Int = 0,
+}
 
 pub fn Model.minutes(
   self,
@@ -200,6 +206,10 @@ pub fn Model.minutes(
 ) -> Minutes {
   var counted = Minutes {}
   for minute in from..until {
+    if @day.celsius <= 11 and whereabouts(@day, class, minute).place is :inside(room) {
+      if @window_air[minute][Int(room)] > 0 { counted.draft += 1 }
+    }
+
     match word(@air(class, minute), limits) {
       "fresh" => counted.fresh += 1
       "stuffy" => counted.stuffy += 1
@@ -214,7 +224,14 @@ pub fn Model.minutes(
 }
 
 pub fn Model.stale_per_child(self, limits: Limits, until: Int = 420) -> Int {
-  total = Class.all.sum(class => class.children * @minutes(class, limits, until: until).stale)
+  average(Class.all.sum(class => class.children * @minutes(class, limits, until: until).stale))
+}
+
+pub fn Model.draft_per_child(self, until: Int = 420) -> Int {
+  average(Class.all.sum(class => class.children * @minutes(class, Limits {}, until: until).draft))
+}
+
+fn average(total: Int) -> Int {
   max(rounded(total, Class.all.sum(class => class.children)), min(total, 1))
 }
 

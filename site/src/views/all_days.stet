@@ -7,7 +7,7 @@ import ../rules/replay { Comparison }
 import ../study
 import ./labels { amount_text }
 
-data Line { day: Day, stale_a: Int, stale_b: Int, fan_a: Int, fan_b: Int, heat_a: Int, heat_b: Int }
+data Line { day: Day, stale_a: Int, stale_b: Int, draft_a: Int, draft_b: Int, fan_a: Int, fan_b: Int, heat_a: Int, heat_b: Int }
 
 Line is fields.Fields
 
@@ -19,6 +19,8 @@ fn line_for(day: Day) -> Line {
     day,
     stale_a: a.amount(:stale),
     stale_b: b.amount(:stale),
+    draft_a: a.amount(:draft),
+    draft_b: b.amount(:draft),
     fan_a: a.amount(:fan),
     fan_b: b.amount(:fan),
     heat_a: a.amount(:heat),
@@ -31,6 +33,8 @@ pub view AllDays() {
     data_table.column("day", "Day", sortable: false),
     data_table.column("stale_a", "A: stale air a child"),
     data_table.column("stale_b", "B: stale air a child"),
+    data_table.column("draft_a", "A: draft a child"),
+    data_table.column("draft_b", "B: draft a child"),
     data_table.column("fan_a", "A: fan energy"),
     data_table.column("fan_b", "B: fan energy"),
     data_table.column("heat_a", "A: heat lost"),
@@ -45,6 +49,8 @@ pub view AllDays() {
         match field {
           "stale_a" => <Amount measure={:stale} own={line.stale_a} other={line.stale_b}/>
           "stale_b" => <Amount measure={:stale} own={line.stale_b} other={line.stale_a}/>
+          "draft_a" => <Amount measure={:draft} own={line.draft_a} other={line.draft_b}/>
+          "draft_b" => <Amount measure={:draft} own={line.draft_b} other={line.draft_a}/>
           "fan_a" => <Amount measure={:fan} own={line.fan_a} other={line.fan_b}/>
           "fan_b" => <Amount measure={:fan} own={line.fan_b} other={line.fan_a}/>
           "heat_a" => <Amount measure={:heat} own={line.heat_a} other={line.heat_b}/>

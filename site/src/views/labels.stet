@@ -11,7 +11,7 @@ fn tenths_text(tenths: Int) -> Text { "{tenths / 10}.{tenths % 10}" }
 pub fn kilowatt_hours(watt_hours: Int) -> Text { tenths_text(energy.tenths_of_kwh(watt_hours)) }
 
 pub fn amount_text(measure: Measure, amount: Int) -> Text {
-  if measure == :stale { "{amount} min" } else { "{tenths_text(amount)} kWh" }
+  if measure is :stale | :draft { "{amount} min" } else { "{tenths_text(amount)} kWh" }
 }
 
 fn describe_fan(design: Design) -> Text {

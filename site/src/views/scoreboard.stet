@@ -11,7 +11,9 @@ fn difference(a: Outcome, b: Outcome, measure: Measure) -> Text {
 }
 
 fn verdict(a: Outcome, b: Outcome) -> Text {
-  "compared with A, design B gives a child {difference(a, b, :stale)} stale air, "
+  has_draft = a.amount(:draft) > 0 or b.amount(:draft) > 0
+  draft = if has_draft { " and {difference(a, b, :draft)} cold draft" } else { "" }
+  "compared with A, design B gives a child {difference(a, b, :stale)} stale air{draft}, "
     + "takes {difference(a, b, :fan)} fan energy and loses {difference(a, b, :heat)} heat."
 }
 

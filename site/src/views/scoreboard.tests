@@ -1,8 +1,9 @@
 // To work these figures out again, see rules/model.tests.
 import test_tabs { BrowserTab, css, open_tab }
 import ../rules/days { Day }
+import ../rules/design { Design }
 import ../rules/model
-import ./scene { Scene, open_scene, unusual }
+import ./scene { Scene, open_scene, unusual, with_windows }
 
 with test_tabs
 
@@ -10,8 +11,10 @@ test "the scoreboard covers the whole day, wherever the playhead is" {
   tab = open_tab("/")
   tab.click("Change the designs")
   tab.type("Time of day", "0")
-  expect tab.texts(css(".amount"))
-    == ["84 min", "0 min", "8.7 kWh", "9.0 kWh", "121.0 kWh", "129.8 kWh"]
+  expect tab.texts(css(".amount")) == [
+    "84 min", "0 min", "0 min", "0 min", "8.7 kWh", "9.0 kWh", "121.0 kWh", "129.8 kWh", "0.0 kWh",
+    "0.0 kWh",
+  ]
   expect tab.texts(css(".verdict")) == [
     "Wet lunch, all day: compared with A, design B gives a child 84 min less stale air, "
       + "takes 0.3 kWh more fan energy and loses 8.8 kWh more heat.",
@@ -39,8 +42,10 @@ test "every day is compared, and any of them can be shown" {
   tab.click("Compare all days")
   expect tab.texts(css(".all-days td:nth-child(2)"))
     == ["84 min", "61 min", "45 min", "151 min", "14 min"]
-  expect tab.texts(css(".all-days td"))[21..28]
-    == ["Concert", "151 min", "50 min", "8.7 kWh", "7.8 kWh", "151.2 kWh", "150.7 kWh"]
+  expect tab.texts(css(".all-days td"))[27..36] == [
+    "Concert", "151 min", "50 min", "0 min", "0 min", "8.7 kWh", "7.8 kWh", "151.2 kWh",
+    "150.7 kWh",
+  ]
   expect tab.texts(css(".lower"))[..3] == ["0 min", "8.7 kWh", "121.0 kWh"]
 
   tab.click("Show Concert")
@@ -48,12 +53,61 @@ test "every day is compared, and any of them can be shown" {
   expect tab.texts(css(".measure-stale .amount")) == ["151 min", "50 min"]
 }
 
-// Stale air, fan energy and heat lost, each under A and then B.
+const aired = Design { fan_size: 2000, opens_windows: true }
+
+// Stale air, draft, fan energy, heat lost and the windows' part, with this design as A.
+fn scores(day: Day, design: Design) -> Text {
+  tab = open_scene(Scene { day, designs: [design, Scene {}.designs[1]] }, :designs)
+  tab.texts(css(".side-a .amount")).join(", ")
+}
+
+test "on the wet day, windows trade stale air for drafts, and for heat that isn't recovered" {
+  set_time_limit(120s)
+  (design, due) = each(
+    (aired, "1 min, 174 min, 8.7 kWh, 152.5 kWh, 31.5 kWh"),
+    (Design { ..aired, has_heat_recovery: true }, "1 min, 174 min, 11.4 kWh, 61.8 kWh, 31.5 kWh"),
+    (aired.with_lock(:music, true), "41 min, 134 min, 8.7 kWh, 144.8 kWh, 23.8 kWh"),
+  )
+  expect scores(:wet, design) == due
+}
+
+test "with no fan, the windows lose all the heat that's lost" {
+  set_time_limit(120s)
+  (day, due) = each(
+    (Day.exams, "254 min, 203 min, 0.0 kWh, 35.5 kWh, 35.5 kWh"),
+    (Day.fine, "33 min, 0 min, 0.0 kWh, 29.5 kWh, 29.5 kWh"),
+  )
+  is_on = each(false, true)
+  design = Design {
+    ..aired,
+    has_fan: false,
+    has_flush: is_on,
+    has_sensors: is_on,
+    has_heat_recovery: is_on,
+  }
+
+  expect scores(day, design) == due
+}
+
+test "sensors ask for less when windows open, and the other design is left alone" {
+  tab = open_tab("/")
+  tab.click("Concert")
+  tab.click("Change the designs")
+  other = tab.texts(css(".side-a"))
+  tab.click("Teachers open windows in Design B")
+  expect tab.texts(css(".side-b .amount"))[..4] == ["0 min", "117 min", "7.3 kWh", "166.1 kWh"]
+  expect tab.texts(css(".side-a")) == other
+  expect tab.has_text(css(".verdict"), "151 min less stale air and 117 min more cold draft, takes")
+}
+
+// The same five, each under A and then B.
 fn results(scene: Scene) -> List<Text> {
   both = [scene.model(:a), scene.model(:b)]
   both.map(plain => "{plain.stale_per_child(scene.limits)} min")
+    + both.map(plain => "{plain.draft_per_child()} min")
     + both.map(plain => model.kwh(plain.fan_watt_hours()))
     + both.map(plain => model.kwh(plain.heat_watt_hours()))
+    + both.map(plain => model.kwh(plain.window_watt_hours()))
 }
 
 pub fn expect_scoreboard(tab: BrowserTab, scene: Scene) {
@@ -65,7 +119,9 @@ pub fn expect_all_days(tab: BrowserTab, scene: Scene) {
   var cells = List<Text>(), in_bold = List<Text>()
   for day in Day.all {
     cells.push(day.label)
-    for pair in results(Scene { ..scene, day }).chunks(2) {
+
+    // The table leaves out the windows' part of the heat.
+    for pair in results(Scene { ..scene, day })[..8].chunks(2) {
       cells.extend(pair)
 
       // Of two figures with the same unit, the shorter is the lower.
@@ -81,7 +137,7 @@ pub fn expect_all_days(tab: BrowserTab, scene: Scene) {
 
 test "the scoreboard and every day's results follow the chosen designs and thresholds" {
   set_time_limit(120s)
-  scene = unusual(:exams)
+  scene = each(unusual(:exams), with_windows(:wet))
   tab = open_scene(scene, :days)
   expect_scoreboard(tab, scene)
   expect_all_days(tab, scene)
