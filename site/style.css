@@ -10,6 +10,7 @@
   --stuffy: #f5c043;
   --stale: #e8604c;
   --stale-text: light-dark(#b93723, #ff9482);
+  --draft-text: light-dark(#1a5fb4, #8cc2ff);
   --rain: #3f8fdc;
 }
 

@@ -12,7 +12,11 @@ fn open_at_end_of_day() -> BrowserTab {
   tab
 }
 
-fn totals_of_a(tab: BrowserTab) -> List<Text> { tab.texts(css(".side-a .totals dd"))[..3] }
+// Stale air, fan energy and heat lost.
+fn totals_of_a(tab: BrowserTab) -> List<Text> {
+  totals = tab.texts(css(".side-a .totals dd"))
+  [totals[0], totals[2], totals[3]]
+}
 
 test "a bigger fan clears the air, costs more, and leaves the other design alone" {
   tab = open_at_end_of_day()

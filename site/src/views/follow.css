@@ -11,8 +11,11 @@ p { margin: 0; }
 
 .count { display: flex; min-height: 3rem; align-items: center; gap: 0.75rem; margin-top: 0.6rem; font-variant-numeric: tabular-nums; }
 .count strong { flex: none; font: 800 clamp(1.5rem, 3vw, 2.25rem) var(--font-heading); }
+.draft { font-variant-numeric: tabular-nums; }
+.draft b { font: 800 1.25rem var(--font-heading); }
 .whole-day { margin-top: 0.4rem; font-size: 0.875rem; }
 .some-stale { color: var(--stale-text); }
+.some-draft { color: var(--draft-text); }
 
 .plot { position: relative; height: 11rem; margin-top: 0.5rem; }
 .rider { position: absolute; z-index: 2; translate: -50% 50%; font-size: 1.35rem; line-height: 1; pointer-events: none; }

@@ -69,6 +69,9 @@ view Count(side: Side) {
       if @so_far.stale > 0 { ", " <b>"{@so_far.inherited} of them inherited"</b> }
     </p>
   </div>
+  <p class="draft">
+    <b class.some-draft={@so_far.draft > 0}>"{@so_far.draft} min"</b> " in a cold draft"
+  </p>
 }
 
 view WholeDay(side: Side) {
@@ -76,7 +79,8 @@ view WholeDay(side: Side) {
 
   <p class="whole-day muted">
     "Over the whole day: {@minutes.stale} min stale ({@minutes.inherited} inherited), "
-    "{@minutes.stuffy} min stuffy and {@minutes.fresh} min fresh."
+    "{@minutes.stuffy} min stuffy and {@minutes.fresh} min fresh, "
+    "with {@minutes.draft} min in a cold draft."
   </p>
 }
 

@@ -4,7 +4,7 @@ import ../rules/days { Day }
 import ../rules/model
 import ./movement { is_in }
 import ./plan { mascot_at }
-import ./scene { Scene, heights, open_scene, unusual }
+import ./scene { Scene, heights, open_scene, unusual, with_windows }
 
 with test_tabs
 
@@ -27,8 +27,16 @@ test "the timetable shows what each lesson walked into, and what it inherited" {
     "Science · Lesson", "Hall · Sport", "Math · Lesson", "Science · Wet play", "Hall · Lunch",
     "English · Lesson", "Music · Singing",
   ]
-  expect tab.texts(css(".timetable td"))[36..]
-    == ["14:20–15:15", "Music · Singing", "1,627 ppm", "55 min, 24 inherited", "922 ppm", "None"]
+  expect tab.texts(css(".timetable td"))[48..] == [
+    "14:20–15:15",
+    "Music · Singing",
+    "1,627 ppm",
+    "55 min, 24 inherited",
+    "None",
+    "922 ppm",
+    "None",
+    "None",
+  ]
   expect tab.texts(css(".timetable .now")) == ["12:50–13:15"]
   expect tab.has_text(css(".timetable"), "The corridor adds 1 min under A and 0 min under B.")
 }
@@ -64,8 +72,10 @@ test "the route, the small plans and the whole day's minutes are the followed cl
   tab = open_tab("/")
   expect tab.texts(css(".side-a .route span"))
     == ["Out", "Science", "Hall", "Out", "Math", "Science", "Hall", "English", "Music"]
-  expect tab.texts(css(".side-a .whole-day"))
-    == ["Over the whole day: 132 min stale (89 inherited), 162 min stuffy and 126 min fresh."]
+  expect tab.texts(css(".side-a .whole-day")) == [
+    "Over the whole day: 132 min stale (89 inherited), 162 min stuffy and 126 min fresh, "
+      + "with 0 min in a cold draft.",
+  ]
   for side in ["a", "b"] {
     expect tab.attribute(css(".journey.side-{side} .room-math"), "fill")
       == tab.attribute(css(".plan.side-{side} .floor.room-math"), "fill")
@@ -80,7 +90,21 @@ test "the chart's bands and the timetable follow the thresholds" {
     expect (tab.attribute(css(".side-a .band.{band}"), "d") else "").contains(" 405,{height} ")
   }
 
-  expect tab.texts(css(".timetable td")).last() == "40 min, 11 inherited"
+  expect tab.texts(css(".timetable td:nth-child(7)")).last() == "40 min, 11 inherited"
+}
+
+test "a class's stale, inherited and draft minutes take the windows as they were" {
+  tab = open_tab("/")
+  tab.click("Change the designs")
+  tab.click("Teachers open windows in Design A")
+  tab.click("Follow a class")
+  expect tab.has_text(css(".side-a .whole-day"), "day: 1 min stale (1 inherited)")
+  expect tab.has_text(css(".side-a .whole-day"), "with 182 min in a cold draft.")
+
+  tab.click("Change the designs")
+  tab.click("No fan in Design A")
+  for control in ["Frosty exams", "Follow a class", "Foxes"] { tab.click(control) }
+  expect tab.has_text(css(".side-a .whole-day"), "day: 277 min stale (117 inherited)")
 }
 
 fn expect_counts(tab: BrowserTab, scene: Scene, side: Side) {
@@ -89,11 +113,12 @@ fn expect_counts(tab: BrowserTab, scene: Scene, side: Side) {
   blame = if so_far.stale == 0 { "" } else { ", {so_far.inherited} of them inherited" }
   expect tab.texts(css("{panel} .count > *"))
     == ["{so_far.stale} min", "in stale air by {clock_text(scene.minute)}{blame}"]
+  expect tab.texts(css("{panel} .draft")) == ["{so_far.draft} min in a cold draft"]
 
   all = plain.minutes(class, scene.limits)
   expect tab.texts(css("{panel} .whole-day")) == [
     "Over the whole day: {all.stale} min stale ({all.inherited} inherited), "
-      + "{all.stuffy} min stuffy and {all.fresh} min fresh.",
+      + "{all.stuffy} min stuffy and {all.fresh} min fresh, with {all.draft} min in a cold draft.",
   ]
 
   var in_corridor = 0
@@ -148,6 +173,7 @@ fn timetable_cells(scene: Scene) -> List<Text> {
             "{minutes.stale} min, {minutes.inherited} inherited"
           }
         )
+        cells.push(if minutes.draft == 0 { "None" } else { "{minutes.draft} min" })
       }
     }
 
@@ -169,7 +195,8 @@ pub fn expect_followed_class(tab: BrowserTab, scene: Scene) {
 
 test "on every day, a class's counts, charts and timetable are the model's" {
   set_time_limit(240s)
-  scene = unusual(each(Day.all))
+  day = each(Day.all)
+  scene = each(unusual(day), with_windows(day))
   expect_followed_class(open_scene(scene, :follow), scene)
 }
 

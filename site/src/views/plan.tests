@@ -4,7 +4,7 @@ import ../rules/model
 import ../rules/school { Class }
 import ./commentary { commentary }
 import ./movement { is_in }
-import ./scene { Scene, attribute, numbers, open_scene, unusual }
+import ./scene { Scene, attribute, numbers, open_scene, unusual, with_windows }
 
 with test_tabs
 
@@ -98,6 +98,7 @@ fn expect_air(tab: BrowserTab, scene: Scene, side: Side) {
   expect vents == plain.supplies[now] and vents.sum() <= plain.design.fan_size
   expect tab.texts(css("{plan} .totals dd")) == [
     "{plain.stale_per_child(scene.limits, until: now)} min a child",
+    "{plain.draft_per_child(until: now)} min a child",
     model.kwh(plain.fan_watt_hours(until: now)),
     model.kwh(plain.heat_watt_hours(until: now)),
     "{vents.sum().with_commas()} L/s",
@@ -165,7 +166,8 @@ pub fn expect_plans(tab: BrowserTab, scene: Scene) {
 
 test "on every day, the plans show the model's air, vents, totals and people" {
   set_time_limit(240s)
-  scene = unusual(each(Day.all))
+  day = each(Day.all)
+  scene = each(unusual(day), with_windows(day))
   tab = open_scene(scene, :assumptions)
 
   // These go back and forth among lessons, flushes, break, lunch and both ends of the day.

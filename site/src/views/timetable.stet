@@ -19,9 +19,11 @@ data Line {
   found_a: Int,
   stale_a: Int,
   inherited_a: Int,
+  draft_a: Int,
   found_b: Int,
   stale_b: Int,
   inherited_b: Int,
+  draft_b: Int,
 }
 
 Line is fields.Fields
@@ -45,9 +47,11 @@ fn line_for(stay: Spell<Slot>) -> Line? {
     found_a: study.comparison.side(:a).ppm(room, stay.start),
     stale_a: a.stale,
     inherited_a: a.inherited,
+    draft_a: a.draft,
     found_b: study.comparison.side(:b).ppm(room, stay.start),
     stale_b: b.stale,
     inherited_b: b.inherited,
+    draft_b: b.draft,
   }
 }
 
@@ -63,8 +67,10 @@ pub view Timetable() {
     data_table.column("room", "Where"),
     data_table.column("found_a", "A: air at the start"),
     data_table.column("stale_a", "A: in stale air"),
+    data_table.column("draft_a", "A: in a draft"),
     data_table.column("found_b", "B: air at the start"),
     data_table.column("stale_b", "B: in stale air"),
+    data_table.column("draft_b", "B: in a draft"),
   ]
   live lines = @all_stays.filter_map(stay => line_for(stay))
   live table = data_table.table(@lines, line => "{line.start}", @columns, default_sort: "start")
@@ -81,6 +87,8 @@ pub view Timetable() {
           "room" => <span><b>{line.room}</b> <span class="muted">" · {line.activity}"</span></span>
           "found_a" => <Reading ppm={line.found_a}/>
           "found_b" => <Reading ppm={line.found_b}/>
+          "draft_a" => <Draft minutes={line.draft_a}/>
+          "draft_b" => <Draft minutes={line.draft_b}/>
           "stale_a" => <Minutes stale={line.stale_a} inherited={line.inherited_a}/>
           else => <Minutes stale={line.stale_b} inherited={line.inherited_b}/>
         }
@@ -105,4 +113,8 @@ view Minutes(stale: Int, inherited: Int) {
   } else {
     <span><b>"{stale} min"</b> ", {inherited} inherited"</span>
   }
+}
+
+view Draft(minutes: Int) {
+  if minutes == 0 { <span class="muted">"None"</span> } else { <b>"{minutes} min"</b> }
 }

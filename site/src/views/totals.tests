@@ -3,18 +3,22 @@ import test_tabs { css, open_tab, wait }
 
 with test_tabs
 
-const wet_day_under_a: List<Text> = ["84 min a child", "8.7 kWh", "121.0 kWh", "1,200 L/s"]
+const wet_day_under_a: List<Text> = [
+  "84 min a child", "0 min a child", "8.7 kWh", "121.0 kWh", "1,200 L/s",
+]
 
 test "the totals start from nothing, and count up through the day" {
   tab = open_tab("/")
   tab.type("Time of day", "0")
-  expect tab.texts(css(".side-b .totals dd")) == ["0 min a child", "0.0 kWh", "0.0 kWh", "286 L/s"]
+  expect tab.texts(css(".side-b .totals dd"))
+    == ["0 min a child", "0 min a child", "0.0 kWh", "0.0 kWh", "286 L/s"]
   tab.type("Time of day", "30")
   expect tab.texts(css(".side-a .totals dd"))
-    == ["0 min a child", "0.6 kWh", "8.6 kWh", "1,200 L/s"]
+    == ["0 min a child", "0 min a child", "0.6 kWh", "8.6 kWh", "1,200 L/s"]
   tab.type("Time of day", "420")
   expect tab.texts(css(".side-a .totals dd")) == wet_day_under_a
-  expect tab.texts(css(".side-b .totals dd"))[..3] == ["0 min a child", "9.0 kWh", "129.8 kWh"]
+  expect tab.texts(css(".side-b .totals dd"))[..4]
+    == ["0 min a child", "0 min a child", "9.0 kWh", "129.8 kWh"]
 }
 
 test "no speed, rewinding or change of day along the way alters a result" {
