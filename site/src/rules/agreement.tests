@@ -141,3 +141,28 @@ test "under any design, every event blames what held its room back" (day: Day, d
   set_time_limit(120s)
   expect_fair_blame(day, design)
 }
+
+test "under any design, every event reports its windows as they were" (day: Day, design: Design) {
+  set_time_limit(120s)
+  (replay, plain) = (Replay(day, design), Model(day, design))
+  for room in Room.all {
+    for event in causes.events_behind(replay, room, day_length) {
+      flows = plain.window_air[event.start..event.end].map(rooms => rooms[Int(room)])
+      due: causes.Airing = if room == :corridor or not design.opens_windows {
+        :unused
+      } else if design.locks[Int(room)] {
+        :locked
+      } else if model.activities_in(day, room, event.end - 1).has(:exam) {
+        :exam
+      } else {
+        :allowed(
+          wide_minutes: flows.count(flow => flow is 150 | 600),
+          ajar_minutes: flows.count(flow => flow is 50 | 200),
+          average_flow: F64(flows.sum()) / F64(flows.size),
+        )
+      }
+
+      expect causes.airing(replay, room, event) == due
+    }
+  }
+}

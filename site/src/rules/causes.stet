@@ -80,3 +80,25 @@ pub fn service(replay: Replay, room: Room, event: Event) -> Service {
 
   Service { ..given, average_supply: F64(supplied) / F64(event.end - event.start) }
 }
+
+// What a room's windows did during an event. Their flow is averaged over the whole event.
+pub type Airing =
+  | unused
+  | locked
+  | exam
+  | allowed(wide_minutes: Int, ajar_minutes: Int, average_flow: F64)
+
+pub fn airing(replay: Replay, room: Room, event: Event) -> Airing {
+  if not replay.design.opens_windows or not room.has_windows() { return :unused }
+  if replay.design.is_locked(room) { return :locked }
+  if replay.day.has_exam_in(room, event.start) { return :exam }
+
+  openings = List.filled_by(event.end - event.start, i => replay.opening(room, event.start + i))
+  :allowed(
+    wide_minutes: openings.count(opening => opening == :wide),
+    ajar_minutes: openings.count(opening => opening == :ajar),
+    average_flow: F64(openings.sum(opening => opening.flow(room))) / F64(openings.size),
+  )
+}
+
+pub fn Airing.flow(self) -> F64 { if self is :allowed(_, _, flow) { flow } else { 0.0 } }

@@ -1,5 +1,5 @@
 // The sentences that describe one event behind a reading.
-import ../rules/causes { Event, Service }
+import ../rules/causes { Airing, Event, Service }
 import ../rules/days { Crowd }
 import ../rules/school { Class }
 
@@ -17,9 +17,9 @@ pub fn title(crowd: Crowd) -> Text {
   "{first.activity.label}: {list_in_words(names)}{reason}"
 }
 
-pub fn detail(event: Event, given: Service) -> Text {
+pub fn detail(event: Event, given: Service, airing: Airing) -> Text {
   people = event.crowd.people()
-  each = (given.average_supply / F64(people)).to_fixed(1)
+  each = ((given.average_supply + airing.flow()) / F64(people)).to_fixed(1)
   var words =
     "{people} people for {event.end - event.start} min, with {each} L/s of fresh air each."
   if given.fan_limited_minutes > 0 {
@@ -30,7 +30,19 @@ pub fn detail(event: Event, given: Service) -> Text {
     words += " The room had all that its share allows for {given.share_limited_minutes} min."
   }
 
-  words + flush_note(given)
+  words + flush_note(given) + window_note(airing)
+}
+
+fn window_note(airing: Airing) -> Text {
+  match airing {
+    :unused => ""
+    :locked => " A lock kept the windows shut."
+    :exam => " The exam kept the windows shut."
+    :allowed(0, 0, _) => " The windows stayed shut."
+    :allowed(wide, 0, _) => " The windows were wide open for {wide} min."
+    :allowed(0, ajar, _) => " The windows were ajar for {ajar} min."
+    :allowed(wide, ajar, _) => " The windows were wide open for {wide} min and ajar for {ajar} min."
+  }
 }
 
 pub fn flush_note(given: Service) -> Text {

@@ -114,12 +114,14 @@ view Layers(selection: Selection, events: [Event]) {
 }
 
 view Cause(selection: Selection, cause: Event, layer: Int) {
-  live given = causes.service(study.comparison.side(selection.side), selection.room, cause)
+  live replay = study.comparison.side(selection.side)
+  live given = causes.service(@replay, selection.room, cause)
+  live airing = causes.airing(@replay, selection.room, cause)
 
   <li class="cause layer-{layer % layer_colors}">
     <div>
       <b>{event_words.title(cause.crowd)}</b>
-      <p>"From {clock_text(cause.start)}: {event_words.detail(cause, @given)}"</p>
+      <p>"From {clock_text(cause.start)}: {event_words.detail(cause, @given, @airing)}"</p>
     </div>
     <span class="part">"+{cause.ppm.with_commas()}"</span>
   </li>

@@ -1,4 +1,4 @@
-import test_tabs { css, open_tab, wait }
+import test_tabs { BrowserTab, css, open_tab, wait }
 import ./scene { heights, numbers, open_scene, unusual }
 
 with test_tabs
@@ -100,4 +100,42 @@ test "an explanation follows the chosen day, design and thresholds" {
 
   // This reading would only be stuffy by the default thresholds.
   expect 1250 <= a.ppm(:math, 372) < 1500 and tab.count(css("dialog .side-a .pill.stale")) == 1
+}
+
+fn latest_event(tab: BrowserTab, room: Str, minute: Int) -> Text {
+  tab.type("Time of day", "{minute}")
+  tab.press_in("Explain {room} under Design A", "enter")
+  words = tab.texts(css(".cause p"))[0]
+  tab.click("Close")
+  words
+}
+
+test "an event says how long its windows were open, and counts their air" {
+  tab = open_tab("/")
+  tab.click("Change the designs")
+  tab.click("Teachers open windows in Design A")
+  expect latest_event(tab, "English", 85)
+    == "From 09:00: 31 people for 55 min, with 5.9 L/s of fresh air each. "
+      + "The windows were wide open for 30 min."
+
+  // They open at 09:25, which is too late to have changed that reading.
+  expect latest_event(tab, "English", 55)
+    .ends_with("3.2 L/s of fresh air each. The windows stayed shut.")
+  expect latest_event(tab, "English", 225).ends_with("wide open for 16 min and ajar for 15 min.")
+  expect latest_event(tab, "English", 300).ends_with("The windows were ajar for 10 min.")
+  expect latest_event(tab, "Corridor", 90).ends_with("of fresh air each.")
+}
+
+test "a lock or an exam is blamed, but only if teachers open windows" {
+  tab = open_tab("/")
+  tab.click("Frosty exams")
+  tab.click("Change the designs")
+  tab.click("Lock Music windows in Design A")
+  for room in ["Music", "Hall"] {
+    expect latest_event(tab, room, 85).ends_with("of fresh air each.")
+  }
+
+  tab.click("Teachers open windows in Design A")
+  expect latest_event(tab, "Music", 85).ends_with("each. A lock kept the windows shut.")
+  expect latest_event(tab, "Hall", 145).ends_with("each. The exam kept the windows shut.")
 }
