@@ -33,6 +33,9 @@ html, body { background: var(--paper); }
 .stuffy { --air: var(--stuffy); }
 .stale { --air: var(--stale); }
 
+/* What's behind writing on a plan. Children show faintly through it. */
+.plate { fill: white; fill-opacity: 0.88; }
+
 /* Design A is always on the left and design B on the right, until there's no room for both. */
 .pair {
   display: grid;

@@ -12,11 +12,14 @@ text { fill: #26323b; font-variant-numeric: tabular-nums; }
 
 .ducts { fill: var(--side); opacity: 0.45; }
 .ducts path { stroke: var(--side); }
-.supply { font-size: 11px; text-anchor: end; }
-.supply.room-hall { text-anchor: start; }
 
 .fan circle { fill: var(--side); }
 .fan path { fill: white; }
 
 /* A click on any of these goes through to the room beneath. */
-.sign, .ducts, .supply, .door { pointer-events: none; }
+.sign, .ducts, .door { pointer-events: none; }
+
+@media (max-width: 1100px) {
+  .name, .reading { font-size: 19px; }
+  .reading tspan { font-size: 13px; }
+}

@@ -3,6 +3,7 @@ import ../rules/fan { Airflow }
 import ../rules/limits { Limits, Quality }
 import ../rules/school { Room }
 import ./air_color { air_color }
+import ./flow_tag { FlowTag }
 import ./layout
 
 pub view Floor(room: Room, ppm: Int, limits: Limits) {
@@ -34,8 +35,19 @@ pub view Sign(room: Room, ppm: Int, limits: Limits) {
   live sign = layout.sign(room)
 
   <g class="sign room-{room.name}">
+    // Only the corridor's sign is where children walk.
+    if room == :corridor {
+      <rect
+        class="plate"
+        x={@sign.x - 4.0}
+        y={@sign.y - 4.0}
+        width={@sign.width + 8.0}
+        height={@sign.height + 6.0}
+        rx="6"
+      />
+    }
     <text class="name" x={@sign.x} y={@sign.y + 13.0}>{room.label}</text>
-    <text class="reading" x={@sign.x} y={@sign.bottom() - 4.0}>
+    <text class="reading" x={@sign.x} y={@sign.bottom() - 3.0}>
       {ppm.with_commas()}<tspan>" ppm"</tspan>
     </text>
     <g transform="translate({@sign.right() - 10.0} {@sign.y + 11.0})">
@@ -74,15 +86,18 @@ pub view Ducts(airflow: Airflow) {
       <circle cx={vent.x} cy={vent.y} r={2.0 + thickness * 0.7}/>
     }
   </g>
+}
+
+pub view Supplies(airflow: Airflow) {
   for room in Room.all {
     vent = layout.vent(room)
-    <text
-      class="supply room-{room.name}"
-      x={vent.x + if room == :hall { 12.0 } else { -10.0 }}
-      y={vent.y + 4.0}
-    >
-      "{airflow.supply(room).with_commas()} L/s"
-    </text>
+    <g class="supply room-{room.name}">
+      <FlowTag
+        flow={airflow.supply(room)}
+        at={layout.point(vent.x + if room == :hall { 10.0 } else { -7.0 }, vent.y)}
+        runs_right={room == :hall}
+      />
+    </g>
   }
 }
 

@@ -52,10 +52,10 @@ pub fn door(room: Room) -> Point {
 pub fn vent(room: Room) -> Point {
   match room {
     :hall => point(floor(room).x + 14.0, 164.0)
-    :corridor => point(280.0, 180.0)
+    :corridor => point(290.0, 177.0)
     else => point(
       floor(room).right() - 14.0,
-      door(room).y + if is_below_corridor(room) { 12.0 } else { -12.0 },
+      door(room).y + if is_below_corridor(room) { 9.0 } else { -9.0 },
     )
   }
 }
@@ -63,7 +63,7 @@ pub fn vent(room: Room) -> Point {
 // A room's name and reading go against its outside wall, clear of its door and its vent.
 pub fn sign(room: Room) -> Area {
   walls = floor(room)
-  if room == :corridor { return area(walls.x + 8.0, walls.y + 4.0, 136.0, 48.0) }
+  if room == :corridor { return area(walls.x + 40.0, walls.y + 12.0, 102.0, 34.0) }
 
   top = if is_below_corridor(room) { walls.bottom() - 39.0 } else { walls.y + 5.0 }
   area(walls.x + 8.0, top, walls.width - 16.0, 34.0)

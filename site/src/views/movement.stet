@@ -78,7 +78,7 @@ fn seat(place: Place, class: Class, person: Int) -> Point {
     }
     :inside(room) => {
       floor = layout.floor(room)
-      top = floor.y + if layout.is_below_corridor(room) { 32.0 } else { 53.0 }
+      top = floor.y + if layout.is_below_corridor(room) { 32.0 } else { 50.0 }
       point(floor.center().x + (F64(person % 8) - 3.5) * 12.0, top + F64(person / 8) * 14.0)
     }
     :playground => {

@@ -4,3 +4,8 @@ svg { display: block; width: 100%; border-radius: 10px; user-select: none; }
 
 [role="button"] { cursor: pointer; }
 [role="button"]:hover, [role="button"]:focus-visible { filter: brightness(0.93); }
+
+@media (max-width: 1100px) {
+  .picture { margin-inline: -0.75rem; }
+  svg { border-radius: 0; }
+}

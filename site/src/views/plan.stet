@@ -19,7 +19,7 @@ var zoom = zoomable.Zoom.new()
 pub view Plan(side: Side) {
   <section class="panel plan side-{side.name}">
     <DesignTitle side={side}/>
-    <Zoomable label="Floor plan of {side.label}" most={4.0} zoom={edit @zoom}>
+    <Zoomable class="picture" label="Floor plan of {side.label}" most={4.0} zoom={edit @zoom}>
       <Drawing side={side}/>
     </Zoomable>
     <RunningTotals side={side}/>
@@ -43,10 +43,13 @@ view Drawing(side: Side) {
     if @replay.design.has_fan {
       <building.Fan size={@replay.design.fan_size} degrees={playback.time * 70.0}/>
     }
+    <People/>
+
+    // The writing goes last, so that nobody covers it.
+    <building.Supplies airflow={@airflow}/>
     for room in Room.all {
       <building.Sign room={room} ppm={@replay.ppm(room, playback.minute)} limits={study.limits}/>
     }
-    <People/>
   </svg>
 }
 

@@ -1,5 +1,6 @@
 import test_tabs { BrowserTab, css, open_tab, wait }
 import ../rules/days { Day }
+import ../rules/design { Design }
 import ../rules/model
 import ../rules/school { Class }
 import ./commentary { commentary }
@@ -191,4 +192,36 @@ test "children walk on between one minute and the next, each with one head" {
   expect tab.value("Time of day") == "87" and bodies != before
   heads = [0, 1, 2].flat_map(tone => dots_at(tab, ".side-a .class-owls .tone-{tone}"))
   expect heads.size == 28 and bodies.all(body => heads.has(body))
+}
+
+test "in a changeover, the writing is above the children, and is clear on a phone too" {
+  set_time_limit(120s)
+
+  // This is in a flush, when the vents' figures are long.
+  design = Design { fan_size: 5000, has_flush: true }.with_share(:music, 60)
+  tab = open_scene(Scene { designs: [design, design], minute: 87 }, :assumptions)
+  expect tab.count(css(".plan :is(.sign, .supply) ~ :is(.flock, .visitors)")) == 0
+  expect tab.count(css(".side-a .flock ~ :is(.sign.room-corridor, .supply) .plate")) == 10
+  for width in [1280, 801, 360] {
+    tab.resize(width, 800)
+    expect_clear_writing(tab)
+  }
+}
+
+// No figure is tiny, cut off or under another.
+pub fn expect_clear_writing(tab: BrowserTab) {
+  writing = ".plan.side-a :is(.flow-tag, .sign.room-corridor) text"
+  for text in tab.bounding_boxes(css(writing)) { expect text.height >= 9.0 }
+
+  frame = tab.bounding_box(css(".plan.side-a .grass"))
+  boxes = tab.bounding_boxes(css(".plan.side-a :is(.plate, .sign:not(.room-corridor))"))
+  for i, box in boxes {
+    expect frame.x <= box.x and box.x + box.width <= frame.x + frame.width and frame.y <= box.y
+    for other in boxes[..i] {
+      expect box.x >= other.x + other.width
+        or other.x >= box.x + box.width
+        or box.y >= other.y + other.height
+        or other.y >= box.y + box.height
+    }
+  }
 }

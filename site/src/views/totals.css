@@ -9,6 +9,7 @@ small { color: inherit; font-size: 0.8rem; font-weight: 400; }
 
 @media (max-width: 1270px) {
   .totals { grid-template-columns: repeat(6, 1fr); }
+  dt { font-size: 0.72rem; }
   div { grid-column: span 2; }
   div:nth-child(-n + 2) { grid-column: span 3; }
 }
