@@ -4,6 +4,9 @@ import ../rules/school { Room }
 pub const width = 700.0
 pub const height = 410.0
 
+// The grass starts above 0, which leaves room for the top row's windows to open.
+pub const grounds = area(0.0, -16.0, width, height + 16.0)
+
 pub data Point { x: F64, y: F64 }
 pub data Area { x: F64, y: F64, width: F64, height: F64 }
 
@@ -58,6 +61,12 @@ pub fn vent(room: Room) -> Point {
       door(room).y + if is_below_corridor(room) { 9.0 } else { -9.0 },
     )
   }
+}
+
+// The middle of a room's windows, on its outside wall.
+pub fn window(room: Room) -> Point {
+  walls = floor(room)
+  point(walls.x + 26.0, if is_below_corridor(room) { walls.bottom() } else { walls.y })
 }
 
 // A room's name and reading go against its outside wall, clear of its door and its vent.

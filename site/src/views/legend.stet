@@ -2,6 +2,7 @@
 import widgets/range_slider { Range }
 import ../rules/limits { highest_limit, lowest_limit }
 import ../study
+import ./window { WindowKey }
 
 fn current_range() -> Range { Range { low: study.limits.stuffy, high: study.limits.stale } }
 
@@ -42,5 +43,6 @@ pub view Legend() {
       high_label="Stale threshold"
       value={edit @range}
     />
+    <WindowKey/>
   </section>
 }

@@ -12,6 +12,7 @@ import ./layout
 import ./people { People }
 import ./totals { RunningTotals }
 import ./weather { Rain }
+import ./window { RoomWindow }
 
 // The plans zoom together, so that they always show the same rooms.
 var zoom = zoomable.Zoom.new()
@@ -30,7 +31,7 @@ view Drawing(side: Side) {
   live replay = study.comparison.side(side)
   live airflow = @replay.airflow(playback.minute)
 
-  <svg viewBox="0 0 {layout.width} {layout.height}">
+  <svg viewBox="0 {layout.grounds.y} {layout.width} {layout.grounds.height}">
     <grounds.Grounds is_frosty={study.day.celsius < 0}/>
     if study.day.is_raining(playback.minute) { <Rain time={playback.time}/> }
     for room in Room.all {
@@ -49,6 +50,7 @@ view Drawing(side: Side) {
     <building.Supplies airflow={@airflow}/>
     for room in Room.all {
       <building.Sign room={room} ppm={@replay.ppm(room, playback.minute)} limits={study.limits}/>
+      if room.has_windows() { <RoomWindow side={side} room={room}/> }
     }
   </svg>
 }

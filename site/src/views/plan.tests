@@ -108,6 +108,25 @@ fn expect_air(tab: BrowserTab, scene: Scene, side: Side) {
     == Room.all.any(room => plain.is_flushed(room, now))
 }
 
+fn expect_windows(tab: BrowserTab, scene: Scene, side: Side) {
+  (plan, plain) = (".plan.side-{side.name}", scene.model(side))
+  flows = plain.window_air[scene.minute][..8]
+  expect tab.texts(css("{plan} .window"))
+    == flows.map(flow => if flow == 0 { "" } else { "{flow} L/s" })
+
+  looks: List<Text> = Room.all[..8].map(room => {
+    look = match flows[Int(room)] {
+      0 => if plain.design.locks[Int(room)] { "locked" } else { "shut" }
+      50 | 200 => "ajar"
+      else => "wide_open"
+    }
+
+    "{plan} .room-{room.name} .casement.{look}"
+  })
+
+  expect tab.count(css(looks.join(", "))) == 8
+}
+
 fn color_word(fill: Str) -> Text {
   hue = fill.replace("hsl(", "").cut(' ').0.to_int() else panic("no hue in {fill}")
   if hue >= 120 { "fresh" } else if hue >= 35 { "stuffy" } else { "stale" }
@@ -161,11 +180,12 @@ pub fn expect_plans(tab: BrowserTab, scene: Scene) {
   expect tab.count(css(".grass.frosty")) == if scene.day == :exams { 2 } else { 0 }
   for side in Side.all {
     expect_air(tab, scene, side)
+    expect_windows(tab, scene, side)
     expect_people(tab, scene, side)
   }
 }
 
-test "on every day, the plans show the model's air, vents, totals and people" {
+test "on every day, the plans show the model's air, vents, windows, totals and people" {
   set_time_limit(240s)
   day = each(Day.all)
   scene = each(unusual(day), with_windows(day))
@@ -200,7 +220,7 @@ test "in a changeover, the writing is above the children, and is clear on a phon
   // This is in a flush, when the vents' figures are long.
   design = Design { fan_size: 5000, has_flush: true }.with_share(:music, 60)
   tab = open_scene(Scene { designs: [design, design], minute: 87 }, :assumptions)
-  expect tab.count(css(".plan :is(.sign, .supply) ~ :is(.flock, .visitors)")) == 0
+  expect tab.count(css(".plan :is(.sign, .supply, .window) ~ :is(.flock, .visitors)")) == 0
   expect tab.count(css(".side-a .flock ~ :is(.sign.room-corridor, .supply) .plate")) == 10
   for width in [1280, 801, 360] {
     tab.resize(width, 800)
