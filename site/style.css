@@ -52,6 +52,12 @@ html, body { background: var(--paper); }
 
 .panel tr, .panel th { --row-background: var(--card); }
 
+/* Headings and cells wrap, so that both designs' columns stay in sight on a tablet. */
+@media (min-width: 769px) and (max-width: 1200px) {
+  .panel :is(th, th *, td) { white-space: normal; }
+  .panel :is(th, td) { padding-inline: 0.3rem; }
+}
+
 .choices { display: flex; flex-wrap: wrap; gap: 0.375rem; }
 .choices button { border-radius: 2rem; }
 

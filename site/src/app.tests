@@ -53,6 +53,18 @@ test "every topic fits a phone" {
   }
 }
 
+test "every column of both tables is in sight on a tablet" {
+  set_time_limit(120s)
+  tab = open_tab("/")
+  tab.resize(each(780, 1024, 1201), 800)
+  for topic in ["Follow a class", "Compare all days"] {
+    tab.click(topic)
+    panel = tab.bounding_box(css(".panel:has(table)"))
+    last = tab.bounding_box(css("th:last-child"))
+    expect last.x + last.width <= panel.x + panel.width
+  }
+}
+
 test "the page survives being used at random" {
   set_time_limit(240s)
   tab = open_tab("/")

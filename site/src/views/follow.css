@@ -5,6 +5,9 @@ p { margin: 0; }
 .key::before { content: ""; flex: none; width: 0.9rem; height: 0.9rem; border-radius: 4px; background: #55648c; }
 .inherited { fill: #3b3f77; opacity: 0.72; }
 
+/* The two charts stay level, however long each design's summary is. */
+.journey { display: grid; grid-row: span 5; grid-template: subgrid / minmax(0, 1fr); gap: 0; }
+
 .summary { display: grid; grid-template-columns: minmax(0, 1fr) 24%; align-items: start; gap: 0.5rem; }
 .small-plan { width: 100%; border-radius: 8px; background: #cfe8ad; }
 .small-plan text { font-size: 84px; text-anchor: middle; dominant-baseline: central; }
