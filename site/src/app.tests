@@ -36,8 +36,13 @@ test "the assumptions that are shown are those that the plain model follows" {
     "no more than 60%",
     "asks for 20% of its room’s schedule at 600 ppm, rising to 260% at 1,400 ppm",
     "draws 0.5 W for each L/s at a crawl. That rises with the square of its speed, to 2 W.",
-    "warm the fan’s air to 20 °C",
-    "saves 75% of that heat, and adds 30%",
+    "warm the fan’s air to 20 °C, and the windows’ too.",
+    "saves 75% of the heat for the fan’s air, and adds 30%",
+    "open ones shut at 300 ppm or more below it",
+    "let in 150 L/s of outdoor air, or 600 in the hall",
+    "colder than 5 °C, they’re only ajar and let in a third",
+    "On a day colder than 12 °C",
+    "With no fan there are no supplies",
   ] {
     expect tab.texts(css(".assumptions"))[0].contains(words)
   }

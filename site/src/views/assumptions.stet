@@ -1,9 +1,11 @@
 // What the model takes for granted. The figures come from the constants that the rules use.
 import ../rules/energy
+import ../rules/exposure
 import ../rules/fan { sensor_full, sensor_idle }
 import ../rules/limits { Limits }
 import ../rules/mixing
 import ../rules/school { Activity, Class, Room }
+import ../rules/windows
 import ../study
 
 const indoor_activities = [Activity.exam, :lesson, :lunch, :singing, :wet_play, :walking, :sport]
@@ -18,6 +20,8 @@ pub view Assumptions() {
     <People/>
     <Rooms/>
     <Fan/>
+    <Windows/>
+    <WindowAir/>
     <Energy/>
     <Counting/>
   </div>
@@ -36,7 +40,7 @@ view Air() {
     <p class="formula">"next level = (level × room + breath) ÷ (room + fresh air)"</p>
     <p>
       "That level is on top of the {mixing.outdoor_ppm} ppm outdoors, which is where every room "
-      "starts the day. Windows stay shut, and no air passes between rooms."
+      "starts the day. No air passes between rooms."
     </p>
   </Card>
 }
@@ -86,6 +90,43 @@ view Fan() {
       "were just used. That’s too loud to teach over, so there’s none while any class is in a "
       "double lesson. The ducts can carry any flow."
     </p>
+    <p>"With no fan there are no supplies, flush or fan energy, whatever its settings say."</p>
+  </Card>
+}
+
+view Windows() {
+  <Card title="When windows open">
+    <p>
+      "Windows stay shut unless a design has teachers open them. They decide as each minute "
+      "begins, from the reading shown then."
+    </p>
+    <p>
+      "Windows are shut if they’re locked, if no class is in the room, or during an exam there. "
+      "The corridor has none."
+    </p>
+    <p>
+      "Otherwise shut windows open at or above the design’s opening level, and open ones shut at "
+      "{windows.closing_gap} ppm or more below it. The stuffy and stale thresholds never move a "
+      "window."
+    </p>
+  </Card>
+}
+
+view WindowAir() {
+  <Card title="Window air and drafts">
+    <p>
+      "Open windows let in {Room.english.window_flow} L/s of outdoor air, or "
+      "{Room.hall.window_flow} in the hall. While it rains, and all day if it’s colder than "
+      "{windows.ajar_below_celsius} °C, they’re only ajar and let in a third of that."
+    </p>
+    <p>
+      "Their air mixes as the fan’s does, but is no part of a vent’s figure or the fan’s. "
+      "Inherited minutes and explanations take the windows as they really were."
+    </p>
+    <p>
+      "On a day colder than {exposure.draft_below_celsius} °C, each minute that a class spends in "
+      "a room with open windows is a minute in a cold draft. Ajar counts as open."
+    </p>
   </Card>
 }
 
@@ -96,12 +137,12 @@ view Energy() {
       "rises with the square of its speed, to {energy.flat_out_milliwatts / 1000} W."
     </p>
     <p>
-      "Heat lost is what it takes to warm the fan’s air to {energy.indoor_celsius} °C. Walls, "
-      "leaks and body heat are the same under both designs, and are left out."
+      "Heat lost is what it takes to warm the fan’s air to {energy.indoor_celsius} °C, and the "
+      "windows’ too. Walls, leaks and body heat are the same under both designs, and are left out."
     </p>
     <p>
-      "Heat recovery saves {energy.recovered_percent}% of that heat, and adds "
-      "{energy.recovery_drag_percent}% to the fan’s energy."
+      "Heat recovery saves {energy.recovered_percent}% of the heat for the fan’s air, and adds "
+      "{energy.recovery_drag_percent}% to the fan’s energy. It saves none of the windows’."
     </p>
   </Card>
 }
