@@ -101,4 +101,6 @@ pub fn airing(replay: Replay, room: Room, event: Event) -> Airing {
   )
 }
 
-pub fn Airing.flow(self) -> F64 { if self is :allowed(_, _, flow) { flow } else { 0.0 } }
+pub fn Airing.flow(self) -> F64 {
+  if self is :allowed(_, _, flow) { flow } else { 0.0 }
+}

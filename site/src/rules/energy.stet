@@ -32,8 +32,28 @@ fn heat_watts(design: Design, flow: Int, outdoor_celsius: Int) -> Int {
 
 // Window air never passes the heat exchanger.
 fn window_watts(replay: Replay, minute: Minute) -> Int {
+  claim result * 60 * 10 == window_liters(replay, minute) * 12 * (20 - replay.day.celsius)
+  claim result >= 0 and result % 60 == 0
+
   flow = Room.all.sum(room => replay.window_flow(room, minute))
+
+  // Window air comes in fifties, so the division loses nothing.
+  prove every room: Room { replay.window_flow(room, minute) % 50 == 0 }
+  prove flow >= 0 and flow % 50 == 0
   flow * warming_decijoules * (indoor_celsius - replay.day.celsius) / 10
+}
+
+// What all the windows let in during one minute.
+spec fn window_liters(replay: Replay, minute: Minute) -> Int {
+  60 * Room.all.sum(room => replay.window_flow(room, minute))
+}
+
+spec fn window_liters_until(replay: Replay, until: Minute) -> Int {
+  if until == 0 {
+    0
+  } else {
+    window_liters_until(replay, until - 1) + window_liters(replay, until - 1)
+  }
 }
 
 // Moving more air never looks cheaper, and a fan that's stopped costs nothing.
@@ -46,14 +66,31 @@ pub proof fn more_air_costs_more(design: Design, day: Day, less: u16, more: u16)
     <= heat_watts(design, more, day.celsius)
 }
 
+// The heat that the fan's air has cost, in watt-minutes.
+spec fn vent_heat_until(replay: Replay, until: Minute) -> Int {
+  if until == 0 { return 0 }
+  vent_heat_until(replay, until - 1)
+    + heat_watts(replay.design, replay.airflow(until - 1).delivered, replay.day.celsius)
+}
+
 // `window_watt_hours` is the windows' part of `heat_watt_hours`.
 pub data Energy { fan_watt_hours: Int, heat_watt_hours: Int, window_watt_hours: Int = 0 }
 
 pub fn tenths_of_kwh(watt_hours: Int) -> Int { (watt_hours + 50) / 100 }
 
 pub fn used_until(replay: Replay, until: Minute) -> Energy {
+  // Every liter from a window costs 1.2 joules a degree. None of that is recovered or rounded away.
+  claim result.window_watt_hours * 3600 * 10
+    == window_liters_until(replay, until) * 12 * (20 - replay.day.celsius)
+  claim result.heat_watt_hours == vent_heat_until(replay, until) / 60 + result.window_watt_hours
+
   var fan = 0, heat = 0, windows = 0
   for minute in 0..until {
+    invariant heat == vent_heat_until(replay, minute) and heat >= 0
+    invariant windows >= 0 and windows % 60 == 0
+    invariant windows * 60 * 10
+      == window_liters_until(replay, minute) * 12 * (20 - replay.day.celsius)
+
     flow = replay.airflow(minute).delivered
     fan += fan_watts(replay.design, flow)
     heat += heat_watts(replay.design, flow, replay.day.celsius)

@@ -18,10 +18,10 @@ pub fn outcome(replay: Replay, limits: Limits) -> Outcome {
 
 pub table Measure | label: Str {
   stale           | "Stale air for the average child"
-  draft | "Cold draft for the average child"
+  draft           | "Cold draft for the average child"
   fan             | "Fan energy"
   heat            | "Heat lost"
-  window_heat | "The windows’ part of heat lost"
+  window_heat     | "The windows’ part of heat lost"
 }
 
 // An amount is in the smallest unit that's shown, which is a minute or a tenth of a kilowatt-hour.

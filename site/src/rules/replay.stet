@@ -20,6 +20,12 @@ pub type Replay { pub readonly day: Day, pub readonly design: Design, frames: Li
   claim every minute in 0..=day_length { @frames[minute].runs_fan_of(@day, @design, minute) }
   claim every minute in 0..=day_length { @frames[minute].keeps_schedule_of(@day, @design, minute) }
   claim every minute in 0..day_length { @frames[minute].leads_to(@frames[minute + 1].excess) }
+  claim @frames[0].moves_windows_of(@day, @design, 0, all_shut)
+  claim every minute in 1..=day_length {
+    @frames[minute].moves_windows_of(@day, @design, minute, @frames[minute - 1].openings)
+  }
+
+const all_shut = List.filled(room_count, Opening.shut)
 
 spec fn Frame.has_breath_of(self, day: Day, minute: Minute) -> Bool {
   opaque
@@ -51,6 +57,21 @@ spec fn Frame.keeps_schedule_of(self, day: Day, design: Design, minute: Minute) 
   }
 }
 
+spec fn Frame.moves_windows_of(
+  self,
+  day: Day,
+  design: Design,
+  minute: Minute,
+  before: [Opening],
+) -> Bool {
+  opaque
+
+  before.size == room_count and every room: Room {
+    ppm = mixing.nearest_ppm(@excess[Int(room)])
+    windows.follows_rule(day, design, room, minute, ppm, before[Int(room)], @openings[Int(room)])
+  }
+}
+
 spec fn Frame.leads_to(self, next: [Excess]) -> Bool {
   opaque
 
@@ -65,10 +86,11 @@ pub fn Replay.new(day: Day, design: Design) -> Replay {
 
   var frames = List<Frame>()
   var excess: List<Excess> = List.filled(room_count, 0)
-  var openings = List.filled(room_count, Opening.shut)
+  var openings = all_shut
   for minute in 0..=day_length {
     invariant every level in (if minute == 0 { excess } else { frames[0].excess }) { level == 0 }
     invariant if minute > 0 { frames[minute - 1].leads_to(excess) }
+    invariant openings == if minute == 0 { all_shut } else { frames[minute - 1].openings }
 
     frame = Frame(day, design, minute, excess, openings)
     excess = frame.next_excess()
@@ -86,9 +108,11 @@ fn Frame.new(
   take excess: List<Excess>,
   before: [Opening],
 ) -> Frame {
+  require before.size == room_count
   claim result.excess == old excess and result.airflow.delivered <= design.fan_size
   claim result.has_breath_of(day, minute) and result.runs_fan_of(day, design, minute)
   claim result.keeps_schedule_of(day, design, minute)
+  claim result.moves_windows_of(day, design, minute, before)
 
   flushed = flushed_rooms(day, design, minute)
   prove if flushed.size > 0 { is_due_a_flush(day, design, flushed[0], minute) }
@@ -150,6 +174,11 @@ pub proof fn vents_never_exceed_fan(replay: Replay, minute: Minute) {
   claim vents == replay.airflow(minute).delivered and vents <= replay.design.fan_size
 }
 
+pub proof fn no_fan_gives_no_air(replay: Replay, room: Room, minute: Minute) {
+  require not replay.design.has_fan
+  claim replay.airflow(minute).delivered == 0 and replay.airflow(minute).supply(room) == 0
+}
+
 // The fan never drowns out a lesson, even one that carries on through the bells.
 pub proof fn lessons_are_quiet(replay: Replay, class: Class, session: Session, minute: Minute) {
   require session.start - 5 <= minute < session.end
@@ -164,6 +193,27 @@ pub fn Replay.opening(self, room: Room, minute: Minute) -> Opening {
 
 pub fn Replay.window_flow(self, room: Room, minute: Minute) -> Int {
   @opening(room, minute).flow(room)
+}
+
+// Windows start the day shut, and then follow the readings that the page shows.
+pub proof fn windows_follow_readings(replay: Replay, room: Room, minute: Minute) {
+  spec before = if minute == 0 { Opening.shut } else { replay.opening(room, minute - 1) }
+  spec ppm = mixing.nearest_ppm(replay.excess(room, minute))
+  spec now = replay.opening(room, minute)
+  claim windows.follows_rule(replay.day, replay.design, room, minute, ppm, before, now)
+}
+
+// No lock is forced, no empty room is chilled and no exam is disturbed.
+pub proof fn windows_do_no_harm(replay: Replay, room: Room, minute: Minute) {
+  require replay.opening(room, minute) != :shut or replay.window_flow(room, minute) != 0
+  claim replay.design.opens_windows and room != :corridor and not replay.design.locks[Int(room)]
+  claim any class: Class { replay.day.slot_at(class, minute).place == :inside(room) }
+  claim every class: Class {
+    slot = replay.day.slot_at(class, minute)
+    slot.place != :inside(room) or slot.activity != :exam
+  }
+
+  windows_follow_readings(replay, room, minute)
 }
 
 pub fn Replay.excess(self, room: Room, minute: Minute) -> Excess {

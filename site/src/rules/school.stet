@@ -5,15 +5,15 @@ pub const room_count = 9
 // `leak` is the outdoor air, in liters a second, that gets in through gaps and doors with no fan.
 // `window_flow` is what its windows add while they're wide open.
 pub table Room | label: Str | cubic_meters: Int | leak: Int | window_flow: Int {
-  english      | "English"  | 170               | 10 | 150
-  math         | "Math"     | 170               | 10 | 150
-  history      | "History"  | 170               | 10 | 150
-  science      | "Science"  | 220               | 12 | 150
-  library      | "Library"  | 260               | 14 | 150
-  music        | "Music"    | 140               | 8 | 150
-  art          | "Art"      | 240               | 13 | 150
-  hall         | "Hall"     | 900               | 50 | 600
-  corridor     | "Corridor" | 500               | 120 | 0
+  english      | "English"  | 170               | 10        | 150
+  math         | "Math"     | 170               | 10        | 150
+  history      | "History"  | 170               | 10        | 150
+  science      | "Science"  | 220               | 12        | 150
+  library      | "Library"  | 260               | 14        | 150
+  music        | "Music"    | 140               | 8         | 150
+  art          | "Art"      | 240               | 13        | 150
+  hall         | "Hall"     | 900               | 50        | 600
+  corridor     | "Corridor" | 500               | 120       | 0
 }
 
 pub fn Room.has_windows(self) -> Bool { @window_flow > 0 }

@@ -7,7 +7,17 @@ import ../rules/replay { Comparison }
 import ../study
 import ./labels { amount_text }
 
-data Line { day: Day, stale_a: Int, stale_b: Int, draft_a: Int, draft_b: Int, fan_a: Int, fan_b: Int, heat_a: Int, heat_b: Int }
+data Line {
+  day: Day,
+  stale_a: Int,
+  stale_b: Int,
+  draft_a: Int,
+  draft_b: Int,
+  fan_a: Int,
+  fan_b: Int,
+  heat_a: Int,
+  heat_b: Int,
+}
 
 Line is fields.Fields
 

@@ -6,7 +6,13 @@ const trees = [(26.0, 44.0), (24.0, 268.0), (38.0, 362.0), (78.0, 382.0), (664.0
 pub view Grounds(is_frosty: Bool) {
   live exit = layout.door(:corridor)
 
-  <rect class="grass" class.frosty={is_frosty} y={layout.grounds.y} width={layout.width} height={layout.grounds.height}/>
+  <rect
+    class="grass"
+    class.frosty={is_frosty}
+    y={layout.grounds.y}
+    width={layout.width}
+    height={layout.grounds.height}
+  />
   <path class="footpath" d="M {@exit.x} {@exit.y} V 384 H {layout.width}"/>
   <rect
     class="playground"
