@@ -31,3 +31,14 @@ test "so is the middle of every dot on the rooms' charts" {
   tab.click("Find the peaks")
   for room in Room.all { point_at_every_dot(tab, ".rooms.side-b .room-{room.name}") }
 }
+
+test "windows make more peaks, and each can still be selected" {
+  set_time_limit(240s)
+  tab = open_tab("/")
+  tab.resize(each(1280, 360), 800)
+  for control in ["Change the designs", "Teachers open windows in Design A", "Follow a class"] {
+    tab.click(control)
+  }
+
+  point_at_every_dot(tab, ".journey.side-a")
+}
