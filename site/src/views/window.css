@@ -1,7 +1,7 @@
 .window { pointer-events: none; }
 path { fill: none; }
 
-.gap { stroke: #e4f5ff; stroke-width: 5; }
+.sill { stroke: #e4f5ff; stroke-width: 5; }
 .frame { stroke: #1d4f7c; stroke-width: 7; stroke-linecap: round; }
 .glass { stroke: #9fd8ff; stroke-width: 3.6; stroke-linecap: round; }
 .locked .frame { stroke: #26323b; }

@@ -45,7 +45,7 @@ pub view RoomWindow(side: Side, room: Room) {
 
 view Casement(look: Look, outward: F64) {
   <g class="casement {look.name}" transform="scale(0.85)">
-    <path class="gap" d="M -18 0 h 36"/>
+    <path class="sill" d="M -18 0 h 36"/>
     <g transform="scale(1 {-outward})">
       <path class="frame" d={look.leaves}/>
       <path class="glass" d={look.leaves}/>
