@@ -38,6 +38,16 @@ const samples = [
   Design { fan_size: 2000, opens_windows: true, opening_level: 2500, has_fan: false }.with_lock(
     :music, true,
   ),
+  Design {
+    fan_size: 1700,
+    shares: [10, 7, 10, 12, 10, 0, 3, 36, 12],
+    minimums: [0, 70, 10, 140, 80, 100, 120, 0, 50],
+    has_sensors: true,
+    has_flush: true,
+    opens_windows: true,
+  },
+  Design { fan_size: 1100, minimums: [0, 0, 10, 600, 0, 70, 600, 0, 0], has_flush: true },
+  Design { fan_size: 1000, minimums: [0, 0, 0, 300, 0, 0, 300, 0, 0], has_sensors: true },
 ]
 
 fn expect_same_rooms(replay: Replay, plain: Model) {
@@ -89,6 +99,20 @@ test "any design agrees with the plain model" (
 ) {
   set_time_limit(120s)
   expect_same(day, design, limits, until)
+}
+
+// Nine generated minimums are often too much for the fan, which leaves the shares nothing to do.
+test "any design whose minimums fit its fan agrees with the plain model" (
+  day: Day,
+  design: Design,
+) {
+  set_time_limit(120s)
+  var fitted = copy design
+  while fitted.minimums.sum(minimum => Int(minimum)) > fitted.fan_size * 3 / 5 {
+    for edit minimum in fitted.minimums { minimum = minimum / 20 * 10 }
+  }
+
+  expect_same_rooms(Replay(day, fitted), Model(day, fitted))
 }
 
 test "a reading is divided among its events as the plain model divides it" (

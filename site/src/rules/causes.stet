@@ -64,6 +64,7 @@ pub data Service {
 
 pub fn service(replay: Replay, room: Room, event: Event) -> Service {
   scheduled = fan.schedule(replay.design)[Int(room)]
+  minimum = replay.design.minimum(room)
   has_sensors = replay.design.has_fan and replay.design.has_sensors
   var given = Service {}, supplied = 0
   for minute in event.start..event.end {
@@ -71,9 +72,9 @@ pub fn service(replay: Replay, room: Room, event: Event) -> Service {
     supplied += supply
     if replay.flushed_rooms(minute).has(room) {
       given.flushed_minutes += 1
-    } else if has_sensors and supply < fan.demand(scheduled, replay.ppm(room, minute)) {
+    } else if has_sensors and supply < fan.demand(scheduled, minimum, replay.ppm(room, minute)) {
       given.fan_limited_minutes += 1
-    } else if has_sensors and supply == fan.demand(scheduled, fan.sensor_full.ppm) {
+    } else if has_sensors and supply == fan.demand(scheduled, minimum, fan.sensor_full.ppm) {
       given.share_limited_minutes += 1
     }
   }

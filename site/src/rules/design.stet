@@ -5,6 +5,8 @@ import ./school { Room, room_count }
 pub const smallest_fan = 1000
 pub const largest_fan = 5000
 pub const widest_share = 60
+pub const highest_minimum = 600
+pub const minimum_step = 10
 pub const lowest_opening = 800
 pub const highest_opening = 2500
 
@@ -14,12 +16,16 @@ pub type FanSize = Int where smallest_fan <= it <= largest_fan
 // How far a room's damper is open. Only the proportions between the rooms matter.
 pub type Share = Int where 0 <= it <= widest_share
 
+// The least air that a room is to get from the fan, in liters a second.
+pub type Minimum = Int where 0 <= it <= highest_minimum and it % minimum_step == 0
+
 // The reading at which teachers open windows, in ppm.
 pub type OpeningLevel = Int where lowest_opening <= it <= highest_opening
 
 pub data Design {
   fan_size: FanSize,
   shares: [Share; room_count] = [10, 10, 10, 12, 10, 10, 10, 36, 12],
+  minimums: [Minimum; room_count] = [0; room_count],
   has_sensors: Bool = false,
   has_flush: Bool = false,
   has_heat_recovery: Bool = false,
@@ -35,6 +41,8 @@ pub data Design {
 pub Design is Json
 
 pub fn Design.share(self, room: Room) -> Share { @shares[Int(room)] }
+
+pub fn Design.minimum(self, room: Room) -> Minimum { @minimums[Int(room)] }
 
 pub fn Design.is_locked(self, room: Room) -> Bool { room.has_windows() and @locks[Int(room)] }
 
@@ -67,6 +75,12 @@ pub fn Design.with_setting(self, setting: Setting) -> Design {
 pub fn Design.with_share(self, room: Room, share: Share) -> Design {
   var changed = self
   changed.shares[Int(room)] = share
+  changed
+}
+
+pub fn Design.with_minimum(self, room: Room, minimum: Minimum) -> Design {
+  var changed = self
+  changed.minimums[Int(room)] = minimum
   changed
 }
 

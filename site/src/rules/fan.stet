@@ -54,11 +54,38 @@ fn divide(flow: Int, weights: [Int]) -> List<Int> {
   parts
 }
 
+// Divides a flow in the same way, except that a part which would fall short of its floor gets
+// exactly that. The others then divide the rest.
+fn divide_above(flow: Int, weights: [Int], floors: [Int]) -> List<Int> {
+  whole = weights.sum()
+  for at, floor in floors {
+    if floor > 0 and (whole == 0 or flow * weights[at] < floor * whole) {
+      var parts = divide_above(flow - floor, zeroed(copy weights, at), zeroed(copy floors, at))
+      parts[at] = floor
+      return parts
+    }
+  }
+
+  divide(flow, weights)
+}
+
+fn zeroed(take numbers: List<Int>, at: Int) -> List<Int> {
+  numbers[at] = 0
+  numbers
+}
+
+// What each room is sure to get. That's its minimum, unless the minimums add up to more than the
+// fan can quietly give. Then they're all cut back alike.
+fn assured_flows(design: Design) -> List<Int> {
+  minimums: List<Int> = design.minimums.map(minimum => Int(minimum))
+  if minimums.sum() <= quiet_flow(design) { minimums } else { divide(quiet_flow(design), minimums) }
+}
+
 // The designer's schedule: what each room gets at quiet speed, before sensors or a flush.
 pub fn schedule(design: Design) -> List<Int> {
   claim if design.shares.any(share => share > 0) { result.sum() == quiet_flow(design) }
 
-  divide(quiet_flow(design), design.shares.map(share => Int(share)))
+  divide_above(quiet_flow(design), design.shares.map(share => Int(share)), assured_flows(design))
 }
 
 fn sensor_percent(ppm: Int) -> Int {
@@ -67,21 +94,27 @@ fn sensor_percent(ppm: Int) -> Int {
     + rise * (sensor_full.percent - sensor_idle.percent) / (sensor_full.ppm - sensor_idle.ppm)
 }
 
-// What a sensor asks for at some reading, given its room's scheduled air.
-pub fn demand(scheduled: Int, ppm: Int) -> Int { scheduled * sensor_percent(ppm) / 100 }
+// What a sensor asks for at some reading, given its room's scheduled air and its minimum.
+pub fn demand(scheduled: Int, minimum: Int, ppm: Int) -> Int {
+  max(scheduled * sensor_percent(ppm) / 100, minimum)
+}
 
-// If the sensors ask for more than the fan can quietly give, every room is cut back alike.
+// If the sensors ask for more than the fan can quietly give, every room is cut back alike, but
+// stops at its minimum.
 fn quiet_supplies(design: Design, readings: [Int]) -> List<Int> {
   require readings.size == room_count
   claim result.size == room_count and result.sum() <= quiet_flow(design)
   claim every supply in result { supply >= 0 }
-  claim every i in 0..room_count { design.shares[i] > 0 or result[i] == 0 }
+  claim every i in 0..room_count {
+    design.shares[i] > 0 or design.minimums[i] > 0 or result[i] == 0
+  }
 
   scheduled = schedule(design)
   if not design.has_sensors { return scheduled }
 
-  asked = List.filled_by(room_count, i => demand(scheduled[i], readings[i]))
-  if asked.sum() <= quiet_flow(design) { asked } else { divide(quiet_flow(design), asked) }
+  asked = List.filled_by(room_count, i => demand(scheduled[i], design.minimums[i], readings[i]))
+  if asked.sum() <= quiet_flow(design) { return asked }
+  divide_above(quiet_flow(design), asked, assured_flows(design))
 }
 
 // `readings` has each room's ppm. A flush runs the fan flat out, and the extra air is divided
@@ -108,7 +141,9 @@ pub fn airflow(design: Design, readings: [Int], flushed: [Room]) -> Airflow {
   }
 
   // A room that's shut off gets nothing.
-  claim every room: Room { design.share(room) > 0 or result.supply(room) == 0 }
+  claim every room: Room {
+    design.share(room) > 0 or design.minimum(room) > 0 or result.supply(room) == 0
+  }
 
   usual = quiet_supplies(design, readings)
   weights: List<Int> =

@@ -34,3 +34,61 @@ test "sensors that ask for too much are all cut back" {
   air = airflow(design, [1400, 1000, 867, 420, 420, 420, 420, 420, 420], [])
   expect air.supplies == [624, 336, 240, 0, 0, 0, 0, 0, 0]
 }
+
+test "a room is scheduled its minimum only while its share would give it less" {
+  design = Design { fan_size: 2000 }.with_minimum(:music, 210)
+  expect schedule(design) == [90, 90, 90, 108, 90, 210, 90, 324, 108]
+  expect schedule(Design { ..design, fan_size: 5000 })[Int(Room.music)] == 250
+}
+
+test "one room's minimum can bring another down to its own" {
+  design = Design { fan_size: 2000 }.with_minimum(:library, 100).with_minimum(:music, 300)
+  expect schedule(design) == [80, 80, 80, 96, 100, 300, 80, 288, 96]
+}
+
+test "a sensor that's cut back stops at its minimum, and the others are cut back alike" {
+  design = Design { fan_size: 2000, shares: [10, 10, 10, 0, 0, 0, 0, 0, 0], has_sensors: true }
+
+  // They ask for 1040, 560 and 400. History would get 240, and then Math 308.
+  air = airflow(
+    design.with_minimum(:history, 320).with_minimum(:math, each(0, 300)),
+    [1400, 1000, 867, 420, 420, 420, 420, 420, 420],
+    [],
+  )
+  expect air.supplies == [572, 308, 320, 0, 0, 0, 0, 0, 0]
+}
+
+test "a flush goes on top of a minimum, by shares" {
+  air = airflow(Design { fan_size: 2000 }.with_minimum(:music, 210), fresh, [:english, :music])
+  expect air.supplies == [490, 90, 90, 108, 90, 610, 90, 324, 108]
+}
+
+test "a room with no share gets its minimum, and its sensor can ask for more" {
+  design = Design { fan_size: 2000, shares: [0; room_count] }.with_minimum(:art, 100)
+  expect airflow(design, [1400; room_count], [:art]).supplies == [0, 0, 0, 0, 0, 0, 100, 0, 0]
+
+  sensed = Design { ..design, has_sensors: true }
+  expect airflow(sensed, fresh, []).supply(:art) == 100
+  expect airflow(sensed, [1400; room_count], []).supply(:art) == 260
+}
+
+test "minimums that are too much for the fan divide its quiet flow, whatever else is set" {
+  design = Design {
+    fan_size: 1000,
+    shares: [each(0, 10); room_count],
+    minimums: [0, 0, 0, 200, 0, 0, 400, 600, 0],
+    has_sensors: each(false, true),
+  }
+
+  readings = [3000, 420, 420, 3000, 420, 420, 420, 420, 420]
+  expect airflow(design, readings, []).supplies == [0, 0, 0, 100, 0, 0, 200, 300, 0]
+
+  // This fan is just big enough.
+  expect airflow(Design { ..design, fan_size: 2000 }, readings, []).supplies
+    == [0, 0, 0, 200, 0, 0, 400, 600, 0]
+}
+
+test "with no fan, a minimum brings no air" {
+  design = Design { fan_size: 2000, has_fan: false, has_sensors: each(false, true) }
+  expect airflow(design.with_minimum(:art, 100), fresh, []).delivered == 0
+}

@@ -13,11 +13,12 @@ import ./design { Design }
 import ./limits { Limits }
 import ./school { Activity, Class, Room, Slot }
 
-// Each list has a row for every minute from 08:30 to 15:30, with a number for every room. A level
-// is in parts per billion above outdoor air.
+// The schedule has a number for every room, and each other list has such a row for every minute
+// from 08:30 to 15:30. A level is in parts per billion above outdoor air.
 pub data Model {
   day: Day,
   design: Design,
+  schedule: List<Int> = [],
   breathed: List<List<Int>> = [],
   levels: List<List<Int>> = [],
   supplies: List<List<Int>> = [],
@@ -26,6 +27,8 @@ pub data Model {
 
 pub fn Model.new(day: Day, design: Design) -> Model {
   var model = Model { day, design }
+  shares: List<Int> = design.shares.map(share => Int(share))
+  model.schedule = cut_up_above(design.fan_size * 3 / 5, shares, model.minimums())
   for minute in 0..=420 {
     model.breathed.push(Room.all.map(room => breath_in(day, room, minute)))
     model.levels.push(Room.all.map(room => {
@@ -110,6 +113,27 @@ fn cut_up(flow: Int, weights: [Int]) -> List<Int> {
   List.filled_by(weights.size, i => cuts[i + 1] - cuts[i])
 }
 
+// The same, in rounds. Each holds at their minimums all the rooms that it would leave short. If
+// there isn't enough for the minimums, they alone say how the flow is cut.
+fn cut_up_above(flow: Int, weights: [Int], minimums: [Int]) -> List<Int> {
+  if minimums.sum() > flow { return cut_up(flow, minimums) }
+  var held = List.filled(9, 0), free: List<Int> = copy weights
+  for _ in 0..9 {
+    (rest, whole) = (flow - held.sum(), max(free.sum(), 1))
+    for i in 0..9 {
+      if rest * free[i] / whole < minimums[i] {
+        held[i] = minimums[i]
+        free[i] = 0
+      }
+    }
+  }
+
+  parts = cut_up(flow - held.sum(), free)
+  List.filled_by(9, i => held[i] + parts[i])
+}
+
+fn Model.minimums(self) -> List<Int> { @design.minimums.map(minimum => Int(minimum)) }
+
 fn sensor_percent(ppm: Int) -> Int {
   if ppm <= 600 { 20 } else if ppm >= 1400 { 260 } else { 20 + (ppm - 600) * 3 / 10 }
 }
@@ -117,15 +141,16 @@ fn sensor_percent(ppm: Int) -> Int {
 // What a room would get at some reading, if the fan had no limit.
 pub fn Model.wanted(self, room: Room, ppm: Int) -> Int {
   if not @design.has_fan { return 0 }
-  scheduled = cut_up(@design.fan_size * 3 / 5, @design.shares.map(share => Int(share)))[Int(room)]
-  if @design.has_sensors { scheduled * sensor_percent(ppm) / 100 } else { scheduled }
+  scheduled = @schedule[Int(room)]
+  if not @design.has_sensors { return scheduled }
+  max(scheduled * sensor_percent(ppm) / 100, @design.minimums[Int(room)])
 }
 
 fn Model.share_out(self, minute: Int) -> List<Int> {
   quiet = @design.fan_size * 3 / 5
   shares: List<Int> = @design.shares.map(share => Int(share))
   var usual = Room.all.map(room => @wanted(room, @ppm(room, minute)))
-  if usual.sum() > quiet { usual = cut_up(quiet, usual) }
+  if usual.sum() > quiet { usual = cut_up_above(quiet, usual, @minimums()) }
 
   extra = cut_up(@design.fan_size - usual.sum(), Room.all.map(room => if @is_flushed(room, minute) {
     shares[Int(room)]

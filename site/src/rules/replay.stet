@@ -44,7 +44,9 @@ spec fn Frame.runs_fan_of(self, day: Day, design: Design, minute: Minute) -> Boo
     @airflow.delivered <= fan.quiet_flow(design)
   }
 
-  is_right_speed and every room: Room { design.share(room) > 0 or @airflow.supply(room) == 0 }
+  is_right_speed and every room: Room {
+    design.share(room) > 0 or design.minimum(room) > 0 or @airflow.supply(room) == 0
+  }
 }
 
 // Without sensors, no room is ever short of its scheduled air, and only a flushed one gets more.
@@ -292,7 +294,7 @@ pub fn Replay.readings(self, room: Room) -> List<Int> {
 }
 
 pub fn Replay.flushed_rooms(self, minute: Minute) -> List<Room> {
-  // The page never reports a flush that isn't running, or one in a room that's shut off.
+  // The page never reports a flush that isn't running, or one in a room that has no share.
   claim result.is_empty() == (@airflow(minute).delivered < @design.fan_size)
   claim every room in result { @design.share(room) > 0 }
 
