@@ -1,4 +1,5 @@
 import test_tabs { BrowserTab, css, open_blank_tab, open_tab }
+import ./rules/school { Room }
 
 with test_tabs
 
@@ -100,6 +101,36 @@ test "a design from before windows loads, and its windows are saved, copied, res
   expect_aired(tab, :b)
 }
 
+fn minimums(tab: BrowserTab, side: Side) -> Text {
+  Room.all.map(room => tab.value("Minimum for {room.label} in {side.label}")).join(" ")
+}
+
+test "a design from before minimums loads, and a minimum is saved, copied, reset and undone" {
+  set_time_limit(120s)
+  old_design = `{"fan_size":3100,"shares":[10,10,10,12,10,10,10,36,12],"has_sensors":false,`
+    + `"has_flush":true,"has_heat_recovery":false,"has_fan":true,"opens_windows":true,`
+    + `"opening_level":1000,"locks":[false,false,false,false,false,false,true,false,false]}`
+  saved = `{"designs":[?,?],"limits":{"stuffy":1000,"stale":1500}}`
+  (unset, given) = ("0 0 0 0 0 0 0 0 0", "0 0 0 150 0 0 0 0 0")
+  tab = open_blank_tab()
+  tab.store(:local, "study", saved.replace("?", old_design))
+  tab.visit("/")
+  tab.click("Change the designs")
+  expect_aired(tab, :a)
+  expect minimums(tab, :a) == unset
+
+  tab.type("Minimum for Science in Design A", "150")
+  tab.reload()
+  tab.click("Change the designs")
+  expect minimums(tab, :a) == given and minimums(tab, :b) == unset
+  tab.click("Copy from A")
+  expect minimums(tab, :b) == given
+  tab.click("Reset Design A")
+  expect minimums(tab, :a) == unset
+  tab.press_in(css(".toast:first-child button", text: "Undo"), "enter")
+  expect minimums(tab, :a) == given
+}
+
 fn undo_oldest(tab: BrowserTab) {
   tab.press_in(css(".toast:last-child button", text: "Undo"), "enter")
 }
@@ -158,6 +189,7 @@ const prepared = Saved {
     Design {
       fan_size: 3300,
       shares: [7; 9],
+      minimums: [30; 9],
       has_sensors: true,
       has_flush: true,
       opening_level: 900,
@@ -165,6 +197,7 @@ const prepared = Saved {
     Design {
       fan_size: 1700,
       shares: [9; 9],
+      minimums: [50; 9],
       has_flush: true,
       has_heat_recovery: true,
       opening_level: 2000,
@@ -187,6 +220,7 @@ fn saved_in(tab: BrowserTab) -> Saved {
 type Control =
   | fan
   | share
+  | minimum
   | flush
   | sensors
   | recovery
@@ -213,6 +247,7 @@ test "in a tab that slept, each control changes its own setting and no other" {
   match control {
     :fan => design.fan_size = slide(tab, "Fan size in {side.label}", 4000)
     :share => design.shares[7] = slide(tab, "Share for Hall in {side.label}", 50)
+    :minimum => design.minimums[3] = slide(tab, "Minimum for Science in {side.label}", 150)
     :flush => design.has_flush = flip(tab, "Flush between lessons in {side.label}")
     :sensors => design.has_sensors = flip(tab, "CO₂ sensors in {side.label}")
     :recovery => design.has_heat_recovery = flip(tab, "Heat recovery in {side.label}")

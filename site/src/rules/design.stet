@@ -50,6 +50,7 @@ pub fn Design.is_locked(self, room: Room) -> Bool { room.has_windows() and @lock
 pub type Setting =
   | fan_size(FanSize)
   | share(Room, Share)
+  | minimum(Room, Minimum)
   | sensors(Bool)
   | flush(Bool)
   | heat_recovery(Bool)
@@ -62,6 +63,7 @@ pub fn Design.with_setting(self, setting: Setting) -> Design {
   match setting {
     :fan_size(fan_size) => Design { ..self, fan_size }
     :share(room, share) => @with_share(room, share)
+    :minimum(room, minimum) => @with_minimum(room, minimum)
     :sensors(has_sensors) => Design { ..self, has_sensors }
     :flush(has_flush) => Design { ..self, has_flush }
     :heat_recovery(has_heat_recovery) => Design { ..self, has_heat_recovery }

@@ -1,8 +1,8 @@
-.designer { --ring: var(--side); --primary: var(--side); }
+.designer { --ring: var(--side); --primary: var(--side); container-type: inline-size; }
 
 .setting {
   display: grid;
-  grid-template-columns: 4.25rem minmax(0, 1fr) 4.6rem minmax(0, 0.8fr);
+  grid-template-columns: 4.25rem minmax(0, 1fr) 6.25rem 4.6rem minmax(0, 0.8fr);
   align-items: center;
   gap: 0.6rem;
   min-height: 1.75rem;
@@ -12,6 +12,18 @@
 .headings { border-top: 1px solid var(--border); font-size: 0.75rem; white-space: nowrap; }
 .flow-rate { font-variant-numeric: tabular-nums; text-align: end; white-space: nowrap; }
 input[type="range"] { width: 100%; min-width: 0; min-height: 1.5rem; margin: 0; }
+
+select { width: 100%; height: 1.75rem; min-height: 0; margin-block: 0.125rem; padding-block: 0; }
+.unset { color: var(--muted-foreground); }
+
+/* In a narrow panel each room takes two lines, so that its controls stay big enough to touch. */
+@container (max-width: 32rem) {
+  .headings, .damper { grid-template-columns: minmax(0, 1fr) 6.5rem minmax(5rem, 0.6fr); row-gap: 0; padding-block: 0.25rem; }
+  .share { grid-area: 2 / 1; }
+  .minimum { grid-area: 1 / 2 / 3; }
+  .all-day { grid-area: 2 / 3; text-align: end; }
+  select { height: 2.75rem; }
+}
 
 .switches { display: flex; flex-wrap: wrap; gap: 0.4rem 1.25rem; margin: 0.5rem 0 0.75rem; }
 

@@ -1,7 +1,8 @@
 // The controls for one design.
 import ../rules/bells { day_length }
 import ../rules/design {
-  Design, highest_opening, largest_fan, lowest_opening, smallest_fan, widest_share,
+  Design, highest_minimum, highest_opening, largest_fan, lowest_opening, minimum_step, smallest_fan,
+  widest_share,
 }
 import ../rules/fan
 import ../rules/replay { Side }
@@ -81,15 +82,17 @@ view Dampers(side: Side, current: Design) {
 
   <div class="setting headings muted">
     <span>"Room"</span>
-    <span>"Its share"</span>
+    <span class="share">"Its share"</span>
+    <span class="minimum">"Minimum"</span>
     <span class="flow-rate">"Schedule"</span>
-    <span>"Its air, all day"</span>
+    <span class="all-day">"Its air, all day"</span>
   </div>
   for room in Room.all {
     <div class="setting damper room-{room.name}">
       <span>{room.label}</span>
       <input
         type="range"
+        class="share"
         aria-label="Share for {room.label} in {side.label}"
         aria-valuetext="{@schedule[Int(room)]} liters a second"
         min="0"
@@ -98,6 +101,7 @@ view Dampers(side: Side, current: Design) {
         value={current.share(room)}
         on.input={study.adjust_design(side, :share(room, value))}
       />
+      <MinimumPicker side={side} current={current} room={room}/>
       <span class="flow-rate">"{@schedule[Int(room)].with_commas()} L/s"</span>
       <DayStrip side={side} room={room}/>
     </div>
@@ -111,6 +115,22 @@ view Dampers(side: Side, current: Design) {
       "The rooms share {@schedule.sum().with_commas()} L/s, the fan’s quiet speed."
     }
   </p>
+}
+
+// A list lets a finger pick an exact figure, which a slider with 61 steps wouldn't.
+view MinimumPicker(side: Side, current: Design, room: Room) {
+  <select
+    class="minimum"
+    class.unset={current.minimum(room) == 0}
+    aria-label="Minimum for {room.label} in {side.label}"
+    disabled={not current.has_fan}
+    value={current.minimum(room)}
+    on.change={study.adjust_design(side, :minimum(room, value))}
+  >
+    for flow in 0..=highest_minimum by minimum_step {
+      <option value="{flow}">"{flow} L/s"</option>
+    }
+  </select>
 }
 
 view Windows(side: Side, current: Design) {
@@ -210,6 +230,7 @@ view DayStrip(side: Side, room: Room) {
     study.comparison.side(side).readings(room)[1..].map(ppm => study.limits.judge(ppm))
 
   <svg
+    class="all-day"
     viewBox="0 0 {day_length} 1"
     preserveAspectRatio="none"
     role="img"

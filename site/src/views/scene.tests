@@ -77,6 +77,7 @@ pub fn set_design(tab: BrowserTab, side: Side, design: Design) {
   tab.type("Windows open at, in {side.label}", "{design.opening_level}")
   for room in Room.all {
     tab.type("Share for {room.label} in {side.label}", "{design.shares[Int(room)]}")
+    pick(tab, "Minimum for {room.label} in {side.label}", design.minimums[Int(room)])
     if room != :corridor {
       set_switch(tab, "Lock {room.label} windows in {side.label}", design.locks[Int(room)])
     }
@@ -91,6 +92,10 @@ pub fn set_design(tab: BrowserTab, side: Side, design: Design) {
   ] {
     set_switch(tab, "{name} in {side.label}", is_on)
   }
+}
+
+fn pick(tab: BrowserTab, list: Str, number: Int) {
+  if tab.value(list) != "{number}" { tab.type(list, "{number}") }
 }
 
 fn set_switch(tab: BrowserTab, switch: Str, is_on: Bool) {

@@ -1,0 +1,143 @@
+// A room's minimum, from its control to the plans. The figures are the owner's own.
+import test_tabs { BrowserTab, css, open_tab }
+import ./rules/replay { Side }
+import ./rules/school { Room }
+import ./views/scene { numbers }
+
+with test_tabs
+
+fn open_designs(day: Str) -> BrowserTab {
+  tab = open_tab("/")
+  tab.click(day)
+  tab.click("Change the designs")
+  tab
+}
+
+fn set_minimum(tab: BrowserTab, side: Side, room: Room, minimum: Int) {
+  tab.type("Minimum for {room.label} in {side.label}", "{minimum}")
+}
+
+fn go_to(tab: BrowserTab, hour: Int, minute: Int) {
+  tab.type("Time of day", "{(hour - 8) * 60 + minute - 30}")
+}
+
+fn schedule(tab: BrowserTab, side: Side) -> List<Int> {
+  numbers(tab, ".side-{side.name} .damper .flow-rate")
+}
+
+fn vent(tab: BrowserTab, side: Side, room: Room) -> Int {
+  numbers(tab, ".side-{side.name} .supply.room-{room.name}")[0]
+}
+
+fn reading(tab: BrowserTab, side: Side, room: Room) -> Int {
+  numbers(tab, ".side-{side.name} .room-{room.name} .reading")[0]
+}
+
+fn fan(tab: BrowserTab, side: Side) -> Int {
+  numbers(tab, ".side-{side.name} .totals div:last-child dd")[0]
+}
+
+fn all_day(tab: BrowserTab, side: Side, measure: Str) -> Text {
+  tab.texts(css(".measure-{measure} .side-{side.name} .amount"))[0]
+}
+
+test "a minimum runs from 0 to 600 L/s in steps of 10" {
+  tab = open_designs("Wet lunch")
+  expect numbers(tab, ".side-b .room-corridor option") == List.filled_by(61, i => i * 10)
+}
+
+test "a minimum takes its air from the other rooms, until the room's share gives it more" {
+  tab = open_designs("Wet lunch")
+  go_to(tab, 9, 55)
+  expect reading(tab, :a, :music) == 1764 and reading(tab, :a, :english) == 1539
+  set_minimum(tab, :a, :music, 210)
+  expect schedule(tab, :a) == [90, 90, 90, 108, 90, 210, 90, 324, 108]
+  expect reading(tab, :a, :music) == 1141 and reading(tab, :a, :english) == 1615
+  expect ["stale", "fan", "heat"].map(measure => all_day(tab, :a, measure))
+    == ["76 min", "8.7 kWh", "121.0 kWh"]
+
+  tab.type("Fan size in Design A", "5000")
+  expect vent(tab, :a, :music) == 250
+}
+
+test "a minimum that's already met changes nothing, until another room takes more" {
+  tab = open_designs("Wet lunch")
+  figures = css(".reading, .supply, .totals, .amount, .flow-rate")
+  before = tab.texts(figures)
+  set_minimum(tab, :a, :library, 100)
+  expect tab.texts(figures) == before
+
+  set_minimum(tab, :a, :music, 300)
+  expect schedule(tab, :a) == [80, 80, 80, 96, 100, 300, 80, 288, 96]
+  expect all_day(tab, :a, "stale") == "103 min"
+}
+
+test "a room with no share gets its minimum all day, and isn't flushed" {
+  tab = open_designs("Wet lunch")
+  tab.click("Flush between lessons in Design A")
+  tab.type("Share for Music in Design A", "0")
+  set_minimum(tab, :a, :music, 100)
+  for (hour, minute) in [(8, 30), (12, 47), (15, 30), (9, 55)] {
+    go_to(tab, hour, minute)
+    expect vent(tab, :a, :music) == 100
+  }
+
+  expect fan(tab, :a) == 2000
+  scheduled = schedule(tab, :a)
+  expect Room.all.filter(room => vent(tab, :a, room) > scheduled[Int(room)])
+    == [:english, :math, :history, :science, :art]
+}
+
+test "sensors don't turn an empty room down below its minimum" {
+  tab = open_designs("Museum trip")
+  go_to(tab, 8, 30)
+  before = schedule(tab, :b)
+  expect [vent(tab, :b, :science), vent(tab, :b, :art), fan(tab, :b)] == [28, 24, 286]
+  expect all_day(tab, :b, "fan") == "3.5 kWh"
+
+  set_minimum(tab, :b, :science, 100)
+  set_minimum(tab, :b, :art, 100)
+  expect schedule(tab, :b) == before
+  expect [vent(tab, :b, :science), vent(tab, :b, :art), fan(tab, :b)] == [100, 100, 434]
+  expect all_day(tab, :b, "fan") == "4.3 kWh"
+}
+
+test "a sensor asks for its percentage of the schedule that a minimum has raised" {
+  tab = open_designs("Wet lunch")
+  set_minimum(tab, :b, :music, 230)
+  expect schedule(tab, :b)[Int(Room.english)] == 110
+  go_to(tab, 8, 30)
+  expect [vent(tab, :b, :music), vent(tab, :b, :english), fan(tab, :b)] == [230, 22, 471]
+  go_to(tab, 9, 50)
+  expect reading(tab, :b, :music) == 954 and vent(tab, :b, :music) == 289
+}
+
+test "empty rooms keep their minimums while the concert's sensor is cut back" {
+  tab = open_designs("Concert")
+  go_to(tab, 15, 10)
+  expect vent(tab, :b, :hall) == 1123
+  set_minimum(tab, :b, :science, 140)
+  set_minimum(tab, :b, :art, 120)
+  expect [vent(tab, :b, :science), vent(tab, :b, :art), fan(tab, :b)] == [140, 120, 1440]
+  expect vent(tab, :b, :hall) == 1043
+}
+
+test "window air doesn't count toward a minimum" {
+  tab = open_designs("Wet lunch")
+  set_minimum(tab, :a, :music, 210)
+  tab.click("Teachers open windows in Design A")
+  tab.type("Windows open at, in Design A", "1000")
+  go_to(tab, 9, 30)
+  expect numbers(tab, ".side-a .window.room-music .flow-tag") == [150]
+  expect vent(tab, :a, :music) == 210
+}
+
+test "on a phone, a room's minimum is beside its share, and both are big enough to touch" {
+  set_time_limit(120s)
+  tab = open_designs("Wet lunch")
+  tab.resize(360, 740)
+  share = tab.bounding_box("Share for Art in Design A")
+  minimum = tab.bounding_box("Minimum for Art in Design A")
+  expect share.width >= 100.0 and minimum.width >= 100.0 and minimum.height >= 44.0
+  expect share.x + share.width < minimum.x and minimum.y < share.y < minimum.y + minimum.height
+}
