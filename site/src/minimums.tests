@@ -41,6 +41,14 @@ fn all_day(tab: BrowserTab, side: Side, measure: Str) -> Text {
   tab.texts(css(".measure-{measure} .side-{side.name} .amount"))[0]
 }
 
+fn summary(tab: BrowserTab, side: Side) -> Text {
+  tab.texts(css(".plan.side-{side.name} .design-title p"))[0]
+}
+
+fn note(tab: BrowserTab, side: Side) -> Text {
+  tab.texts(css(".side-{side.name} .schedule-note"))[0]
+}
+
 test "a minimum runs from 0 to 600 L/s in steps of 10" {
   tab = open_designs("Wet lunch")
   expect numbers(tab, ".side-b .room-corridor option") == List.filled_by(61, i => i * 10)
@@ -100,6 +108,8 @@ test "sensors don't turn an empty room down below its minimum" {
   expect schedule(tab, :b) == before
   expect [vent(tab, :b, :science), vent(tab, :b, :art), fan(tab, :b)] == [100, 100, 434]
   expect all_day(tab, :b, "fan") == "4.3 kWh"
+  expect summary(tab, :b) == "2,400 L/s fan · CO₂ sensors · 2 rooms have a minimum"
+  expect summary(tab, :a) == "2,000 L/s fan · steady flow"
 }
 
 test "a sensor asks for its percentage of the schedule that a minimum has raised" {
@@ -130,6 +140,49 @@ test "window air doesn't count toward a minimum" {
   go_to(tab, 9, 30)
   expect numbers(tab, ".side-a .window.room-music .flow-tag") == [150]
   expect vent(tab, :a, :music) == 210
+}
+
+test "a fan that's too small for the minimums stays quiet, and the page says what size would do" {
+  tab = open_designs("Wet lunch")
+  for (room, minimum) in [(Room.science, 600), (:art, 600), (:hall, 400)] {
+    set_minimum(tab, :a, room, minimum)
+  }
+
+  expect numbers(tab, ".side-a .supply") == [0, 0, 0, 450, 0, 0, 450, 300, 0]
+  expect numbers(tab, ".flow-rate.danger") == [450, 450, 300]
+  expect summary(tab, :a).ends_with("3 rooms have a minimum · fan too small for them")
+  expect note(tab, :a)
+    == "The minimums add up to 1,600 L/s, but the fan’s quiet speed is 1,200. So they’re all cut "
+      + "back alike, and the shares get nothing. They need a fan of at least 2,700 L/s."
+
+  tab.type("Fan size in Design A", "2700")
+  expect [Room.science, :art, :hall].map(room => vent(tab, :a, room)) == [600, 600, 400]
+  expect summary(tab, :a).ends_with("3 rooms have a minimum") and tab.count(css(".danger")) == 0
+
+  for room in [Room.english, :math, :history] { set_minimum(tab, :a, room, 600) }
+  expect note(tab, :a).ends_with("Even the largest fan is too small for them.")
+  set_minimum(tab, :a, :hall, 0)
+  expect note(tab, :a).ends_with("They need a fan of at least 5,000 L/s.")
+}
+
+test "with no shares, the minimums aren't called the fan's quiet speed" {
+  tab = open_designs("Wet lunch")
+  for room in Room.all { tab.type("Share for {room.label} in Design A", "0") }
+  set_minimum(tab, :a, :art, 100)
+  expect note(tab, :a) == "No room has a share, so the schedule is just the minimums, 100 L/s."
+  expect fan(tab, :a) == 100
+}
+
+test "with no fan a minimum does nothing, and is kept for when the fan returns" {
+  tab = open_designs("Wet lunch")
+  set_minimum(tab, :a, :art, 150)
+  tab.click("No fan in Design A")
+  expect tab.is_disabled("Minimum for Art in Design A") and vent(tab, :a, :art) == 0
+  expect summary(tab, :a) == "No fan" and tab.count(css(".danger")) == 0
+
+  tab.click("No fan in Design A")
+  expect vent(tab, :a, :art) == 150
+  expect summary(tab, :a) == "2,000 L/s fan · steady flow · 1 room has a minimum"
 }
 
 test "on a phone, a room's minimum is beside its share, and both are big enough to touch" {

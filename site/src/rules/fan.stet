@@ -74,11 +74,15 @@ fn zeroed(take numbers: List<Int>, at: Int) -> List<Int> {
   numbers
 }
 
+pub fn minimum_flows(design: Design) -> List<Int> { design.minimums.map(minimum => Int(minimum)) }
+
+pub fn meets_minimums(design: Design) -> Bool { minimum_flows(design).sum() <= quiet_flow(design) }
+
 // What each room is sure to get. That's its minimum, unless the minimums add up to more than the
 // fan can quietly give. Then they're all cut back alike.
 fn assured_flows(design: Design) -> List<Int> {
-  minimums: List<Int> = design.minimums.map(minimum => Int(minimum))
-  if minimums.sum() <= quiet_flow(design) { minimums } else { divide(quiet_flow(design), minimums) }
+  minimums = minimum_flows(design)
+  if meets_minimums(design) { minimums } else { divide(quiet_flow(design), minimums) }
 }
 
 // The designer's schedule: what each room gets at quiet speed, before sensors or a flush.

@@ -11,6 +11,8 @@ import ../rules/spells { spells }
 import ../study
 import ./labels { DesignTitle }
 
+const fan_step = 100
+
 pub view Designer(side: Side) {
   live current = study.design_of(side)
 
@@ -32,7 +34,7 @@ view FanSize(side: Side, current: Design) {
       aria-label="Fan size in {side.label}"
       min={smallest_fan}
       max={largest_fan}
-      step="100"
+      step={fan_step}
       disabled={not current.has_fan}
       value={current.fan_size}
       on.input={study.adjust_design(side, :fan_size(value))}
@@ -102,19 +104,46 @@ view Dampers(side: Side, current: Design) {
         on.input={study.adjust_design(side, :share(room, value))}
       />
       <MinimumPicker side={side} current={current} room={room}/>
-      <span class="flow-rate">"{@schedule[Int(room)].with_commas()} L/s"</span>
+      <span
+        class="flow-rate"
+        class.danger={current.has_fan and @schedule[Int(room)] < current.minimum(room)}
+      >
+        "{@schedule[Int(room)].with_commas()} L/s"
+      </span>
       <DayStrip side={side} room={room}/>
     </div>
   }
-  <p class="muted">
+  <ScheduleNote current={current} total={@schedule.sum()}/>
+}
+
+view ScheduleNote(current: Design, total: Int) {
+  live is_too_small = current.has_fan and not fan.meets_minimums(current)
+
+  <p class="schedule-note" class.muted={not @is_too_small} class.danger={@is_too_small}>
     if not current.has_fan {
       "There’s no fan. Its settings are kept for when it returns."
-    } else if @schedule.sum() == 0 {
+    } else if @is_too_small {
+      "The minimums add up to {fan.minimum_flows(current).sum().with_commas()} L/s, but the fan’s "
+      "quiet speed is {total.with_commas()}. So they’re all cut back alike, and the shares get "
+      "nothing. {fan_advice(current)}"
+    } else if total == 0 {
       "Every room is shut off, so the fan delivers nothing."
+    } else if total < fan.quiet_flow(current) {
+      "No room has a share, so the schedule is just the minimums, {total.with_commas()} L/s."
     } else {
-      "The rooms share {@schedule.sum().with_commas()} L/s, the fan’s quiet speed."
+      "The rooms share {total.with_commas()} L/s, the fan’s quiet speed."
     }
   </p>
+}
+
+fn fan_advice(current: Design) -> Text {
+  for fan_size in smallest_fan..=largest_fan by fan_step {
+    if fan.meets_minimums(Design { ..current, fan_size }) {
+      return "They need a fan of at least {fan_size.with_commas()} L/s."
+    }
+  }
+
+  "Even the largest fan is too small for them."
 }
 
 // A list lets a finger pick an exact figure, which a slider with 61 steps wouldn't.

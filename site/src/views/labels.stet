@@ -1,6 +1,7 @@
 // Small pieces of wording that several views share.
 import ../rules/design { Design }
 import ../rules/energy
+import ../rules/fan { meets_minimums }
 import ../rules/outcome { Measure }
 import ../rules/replay { Side }
 import ../rules/school { Room }
@@ -20,6 +21,10 @@ fn describe_fan(design: Design) -> Text {
   parts.push(if design.has_sensors { "CO₂ sensors" } else { "steady flow" })
   if design.has_flush { parts.push("flush") }
   if design.has_heat_recovery { parts.push("heat recovery") }
+
+  rooms = Room.all.count(room => design.minimum(room) > 0)
+  if rooms > 0 { parts.push("{rooms.with_noun("room has", "rooms have")} a minimum") }
+  if not meets_minimums(design) { parts.push("fan too small for them") }
   parts.join(" · ")
 }
 
