@@ -129,11 +129,14 @@ test "a reading is divided among its events as the plain model divides it" (
   }
 }
 
-// The fan is blamed just when a room got less than it wanted, and the room's share just when no
-// reading could have won it more.
+// The fan is blamed just when a room got less than it wanted, or the minimums took all of the air.
+// Otherwise the room's share or minimum is, just when no reading could have won it more.
 fn expect_fair_blame(day: Day, design: Design) {
   (replay, plain) = (Replay(day, design), Model(day, design))
+  spare = design.fan_size * 3 / 5 - design.minimums.sum(minimum => Int(minimum))
   for room in Room.all {
+    minimum = design.minimums[Int(room)]
+    is_left_out = spare <= 0 and minimum == 0 and design.shares[Int(room)] > 0
     for event in causes.events_behind(replay, room, day_length) {
       var due = causes.Service {}
       for minute in event.start..event.end {
@@ -143,9 +146,17 @@ fn expect_fair_blame(day: Day, design: Design) {
           continue
         }
 
-        if got < plain.wanted(room, plain.ppm(room, minute)) { due.fan_limited_minutes += 1 }
-        if design.has_fan and design.has_sensors and got >= plain.wanted(room, 1_000_000) {
-          due.share_limited_minutes += 1
+        if not design.has_fan { continue }
+        if is_left_out or got < max(plain.wanted(room, plain.ppm(room, minute)), minimum) {
+          due.fan_limited_minutes += 1
+        }
+
+        if design.has_sensors and not is_left_out and got >= plain.wanted(room, 1_000_000) {
+          if minimum > 0 and got * 100 == minimum * 260 {
+            due.minimum_limited_minutes += 1
+          } else {
+            due.share_limited_minutes += 1
+          }
         }
       }
 

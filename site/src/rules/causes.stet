@@ -1,6 +1,7 @@
 // Traces a reading back to the events behind it.
 import ./bells { Minute }
 import ./days { Crowd }
+import ./design { Design }
 import ./fan
 import ./mixing { outdoor_ppm }
 import ./replay { Replay }
@@ -54,32 +55,48 @@ pub fn readings_if_emptied(replay: Replay, room: Room, emptied: Minute) -> List<
 }
 
 // What the fan did for a room during an event. A sensor is held back by the fan if it gets less
-// than it asks for, and by the room's own share if it gets all that it could ever ask for.
+// than it asks for. If it gets all that it could ever ask for, it's held back by the room's own
+// share or minimum, whichever set its schedule. With or without sensors, the fan is to blame if it
+// can't meet the room's minimum, or if the minimums leave it nothing for the room's share.
 pub data Service {
   average_supply: F64 = 0.0,
   flushed_minutes: Int = 0,
   fan_limited_minutes: Int = 0,
   share_limited_minutes: Int = 0,
+  minimum_limited_minutes: Int = 0,
 }
 
 pub fn service(replay: Replay, room: Room, event: Event) -> Service {
   scheduled = fan.schedule(replay.design)[Int(room)]
   minimum = replay.design.minimum(room)
   has_sensors = replay.design.has_fan and replay.design.has_sensors
+  is_starved = is_starved_by_fan(replay.design, room, scheduled)
   var given = Service {}, supplied = 0
   for minute in event.start..event.end {
     supply = replay.airflow(minute).supply(room)
     supplied += supply
     if replay.flushed_rooms(minute).has(room) {
       given.flushed_minutes += 1
+    } else if is_starved {
+      given.fan_limited_minutes += 1
     } else if has_sensors and supply < fan.demand(scheduled, minimum, replay.ppm(room, minute)) {
       given.fan_limited_minutes += 1
     } else if has_sensors and supply == fan.demand(scheduled, minimum, fan.sensor_full.ppm) {
-      given.share_limited_minutes += 1
+      if scheduled == minimum > 0 {
+        given.minimum_limited_minutes += 1
+      } else {
+        given.share_limited_minutes += 1
+      }
     }
   }
 
   Service { ..given, average_supply: F64(supplied) / F64(event.end - event.start) }
+}
+
+fn is_starved_by_fan(design: Design, room: Room, scheduled: Int) -> Bool {
+  if not design.has_fan { return false }
+  is_used_up = fan.minimum_flows(design).sum() >= fan.quiet_flow(design)
+  scheduled < design.minimum(room) or (is_used_up and scheduled == 0 and design.share(room) > 0)
 }
 
 // What a room's windows did during an event. Their flow is averaged over the whole event.

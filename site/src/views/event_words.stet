@@ -1,6 +1,7 @@
 // The sentences that describe one event behind a reading.
 import ../rules/causes { Airing, Event, Service }
 import ../rules/days { Crowd }
+import ../rules/fan { sensor_full }
 import ../rules/school { Class }
 
 fn list_in_words(items: [Text]) -> Text {
@@ -28,6 +29,11 @@ pub fn detail(event: Event, given: Service, airing: Airing) -> Text {
 
   if given.share_limited_minutes > 0 {
     words += " The room had all that its share allows for {given.share_limited_minutes} min."
+  }
+
+  if given.minimum_limited_minutes > 0 {
+    words += " Its sensor was at its limit, {sensor_full.percent}% of the room’s minimum, "
+      + "for {given.minimum_limited_minutes} min."
   }
 
   words + flush_note(given) + window_note(airing)

@@ -139,3 +139,21 @@ test "a lock or an exam is blamed, but only if teachers open windows" {
   expect latest_event(tab, "Music", 85).ends_with("each. A lock kept the windows shut.")
   expect latest_event(tab, "Hall", 145).ends_with("each. The exam kept the windows shut.")
 }
+
+test "a share isn't blamed for what a minimum or a small fan did" {
+  tab = open_tab("/")
+  tab.click("Concert")
+  tab.click("Change the designs")
+  tab.click("CO₂ sensors in Design A")
+  tab.type("Share for Hall in Design A", "0")
+  tab.type("Minimum for Hall in Design A", "200")
+  expect latest_event(tab, "Hall", 405)
+    .ends_with("each. Its sensor was at its limit, 260% of the room’s minimum, for 55 min.")
+
+  tab.type("Fan size in Design A", "1000")
+  tab.type("Minimum for Art in Design A", "600")
+  for (room, minute) in [("Hall", 405), ("English", 85)] {
+    expect latest_event(tab, room, minute)
+      .ends_with("each. The fan’s quiet limit held the room back for 55 min.")
+  }
+}
