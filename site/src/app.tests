@@ -43,6 +43,8 @@ test "the assumptions that are shown are those that the plain model follows" {
     "colder than 5 °C, they’re only ajar and let in a third",
     "On a day colder than 12 °C",
     "With no fan there are no supplies",
+    "less than its minimum is scheduled exactly its minimum",
+    "more than the fan can quietly give, they’re all cut back alike",
   ] {
     expect tab.texts(css(".assumptions"))[0].contains(words)
   }

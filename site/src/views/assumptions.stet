@@ -20,6 +20,7 @@ pub view Assumptions() {
     <People/>
     <Rooms/>
     <Fan/>
+    <Minimums/>
     <Windows/>
     <WindowAir/>
     <Energy/>
@@ -83,7 +84,7 @@ view Fan() {
     <p>
       "A sensor asks for {sensor_idle.percent}% of its room’s schedule at {sensor_idle.ppm} ppm, "
       "rising to {sensor_full.percent}% at {sensor_full.ppm.with_commas()} ppm. If they ask for "
-      "too much, all are cut back alike."
+      "too much, all are cut back alike, as far as their minimums."
     </p>
     <p>
       "A flush runs the fan flat out for a changeover, and sends the extra to the rooms that "
@@ -91,6 +92,25 @@ view Fan() {
       "double lesson. The ducts can carry any flow."
     </p>
     <p>"With no fan there are no supplies, flush or fan energy, whatever its settings say."</p>
+  </Card>
+}
+
+view Minimums() {
+  <Card title="A room’s minimum">
+    <p>
+      "A room whose share would give it less than its minimum is scheduled exactly its minimum. "
+      "The others divide the rest by their shares, and the same goes for them in turn."
+    </p>
+    <p>
+      "A sensor asks for its usual percentage of that schedule, but neither asks for less than the "
+      "minimum nor is cut back below it. A flush adds its extra on top, by shares. A room with no "
+      "share gets its minimum, and isn’t flushed."
+    </p>
+    <p>"It holds all day, even in an empty room. Windows and leaks don’t count toward it."</p>
+    <p>
+      "If the minimums add up to more than the fan can quietly give, they’re all cut back alike, "
+      "and a room without one gets air only in a flush."
+    </p>
   </Card>
 }
 
