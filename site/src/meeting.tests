@@ -144,6 +144,10 @@ test "a meeting with every kind of step, in a random order, ends with the model'
     share = if rng.below(5) == 0 { 0 } else { rng.below(61) }
   }
 
+  for edit minimum in design.minimums {
+    if rng.below(4) == 0 { minimum = 10 * rng.below(61) }
+  }
+
   var aired = Design {
     ..design,
     has_fan: seed % 3 > 0,
