@@ -57,10 +57,34 @@ fn divide(flow: Int, weights: [Int]) -> List<Int> {
 // Divides a flow in the same way, except that a part which would fall short of its floor gets
 // exactly that. The others then divide the rest.
 fn divide_above(flow: Int, weights: [Int], floors: [Int]) -> List<Int> {
+  proved require weights.size == floors.size and floors.sum() <= flow
+  proved require every weight in weights { weight >= 0 }
+  proved require every floor in floors { floor >= 0 }
+  claim result.size == weights.size
+  claim result.sum() == if weights.sum() == 0 { floors.sum() } else { flow }
+  claim every i in 0..weights.size { result[i] >= floors[i] }
+  claim every i in 0..weights.size { weights[i] > 0 or result[i] == floors[i] }
+  claim if floors.sum() == 0 { result == divide(flow, weights) }
+
+  // Only its floor can lift a part a whole liter above its exact proportion.
+  claim every i in 0..weights.size {
+    result[i] == floors[i] or (result[i] - 1) * weights.sum() < flow * weights[i]
+  }
+
+  decreases floors.sum()
+
   whole = weights.sum()
   for at, floor in floors {
     if floor > 0 and (whole == 0 or flow * weights[at] < floor * whole) {
       var parts = divide_above(flow - floor, zeroed(copy weights, at), zeroed(copy floors, at))
+      prove every i in 0..weights.size {
+        i == at or parts[i] == floors[i] or (parts[i] - 1) * whole < flow * weights[i]
+      } by {
+        if i != at and parts[i] != floors[i] {
+          a_floor_thins_the_rest(flow, whole, floor, weights[at], parts[i] - 1, weights[i])
+        }
+      }
+
       parts[at] = floor
       return parts
     }
@@ -69,7 +93,23 @@ fn divide_above(flow: Int, weights: [Int], floors: [Int]) -> List<Int> {
   divide(flow, weights)
 }
 
+// Once a floor has taken more than its weight would, every other weight is worth less.
+proof fn a_floor_thins_the_rest(
+  flow: Int,
+  whole: Int,
+  floor: Int,
+  held: Int,
+  part: Int,
+  weight: Int,
+) {
+  require 0 <= held < whole and weight >= 0 and flow * held < floor * whole
+  require part * (whole - held) < (flow - floor) * weight
+  claim part * whole < flow * weight
+}
+
 fn zeroed(take numbers: List<Int>, at: Int) -> List<Int> {
+  claim result.sum() == old numbers.sum() - old numbers[at]
+
   numbers[at] = 0
   numbers
 }
@@ -81,15 +121,35 @@ pub fn meets_minimums(design: Design) -> Bool { minimum_flows(design).sum() <= q
 // What each room is sure to get. That's its minimum, unless the minimums add up to more than the
 // fan can quietly give. Then they're all cut back alike.
 fn assured_flows(design: Design) -> List<Int> {
+  claim result.size == room_count and result.sum() <= quiet_flow(design)
+  claim every flow in result { flow >= 0 }
+  claim every i in 0..room_count { design.minimums[i] > 0 or result[i] == 0 }
+  claim if meets_minimums(design) {
+    every i in 0..room_count { result[i] == design.minimums[i] }
+  }
+
   minimums = minimum_flows(design)
   if meets_minimums(design) { minimums } else { divide(quiet_flow(design), minimums) }
 }
 
 // The designer's schedule: what each room gets at quiet speed, before sensors or a flush.
 pub fn schedule(design: Design) -> List<Int> {
+  claim result.size == room_count
   claim if design.shares.any(share => share > 0) { result.sum() == quiet_flow(design) }
+  claim if minimum_flows(design).sum() == 0 {
+    result == divide(quiet_flow(design), design.shares.map(share => Int(share)))
+  }
 
   divide_above(quiet_flow(design), design.shares.map(share => Int(share)), assured_flows(design))
+}
+
+pub proof fn short_share_gets_exactly_its_minimum(design: Design, room: Room) {
+  spec shares = design.shares.map(share => Int(share)).sum()
+
+  require meets_minimums(design)
+  require quiet_flow(design) * design.share(room) <= design.minimum(room) * shares
+
+  claim schedule(design)[Int(room)] == design.minimum(room)
 }
 
 fn sensor_percent(ppm: Int) -> Int {
@@ -109,6 +169,11 @@ fn quiet_supplies(design: Design, readings: [Int]) -> List<Int> {
   require readings.size == room_count
   claim result.size == room_count and result.sum() <= quiet_flow(design)
   claim every supply in result { supply >= 0 }
+  claim design.has_sensors or result == schedule(design)
+  claim if meets_minimums(design) {
+    every i in 0..room_count { result[i] >= design.minimums[i] }
+  }
+
   claim every i in 0..room_count {
     design.shares[i] > 0 or design.minimums[i] > 0 or result[i] == 0
   }
@@ -142,6 +207,10 @@ pub fn airflow(design: Design, readings: [Int], flushed: [Room]) -> Airflow {
 
   claim every room: Room {
     flushed.has(room) or result.supply(room) == quiet_supplies(design, readings)[Int(room)]
+  }
+
+  claim if meets_minimums(design) {
+    every room: Room { result.supply(room) >= design.minimum(room) }
   }
 
   // A room that's shut off gets nothing.

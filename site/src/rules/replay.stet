@@ -19,6 +19,7 @@ pub type Replay { pub readonly day: Day, pub readonly design: Design, frames: Li
   claim every minute in 0..=day_length { @frames[minute].has_breath_of(@day, minute) }
   claim every minute in 0..=day_length { @frames[minute].runs_fan_of(@day, @design, minute) }
   claim every minute in 0..=day_length { @frames[minute].keeps_schedule_of(@day, @design, minute) }
+  claim every minute in 0..=day_length { @frames[minute].keeps_minimums_of(@design) }
   claim every minute in 0..day_length { @frames[minute].leads_to(@frames[minute + 1].excess) }
   claim @frames[0].moves_windows_of(@day, @design, 0, all_shut)
   claim every minute in 1..=day_length {
@@ -53,10 +54,19 @@ spec fn Frame.runs_fan_of(self, day: Day, design: Design, minute: Minute) -> Boo
 spec fn Frame.keeps_schedule_of(self, day: Day, design: Design, minute: Minute) -> Bool {
   opaque
 
-  design.has_sensors or every room: Room {
-    extra = @airflow.supply(room) - fan.schedule(design)[Int(room)]
+  if design.has_sensors { return true }
+  schedule = fan.schedule(design)
+  schedule.size == room_count and every room: Room {
+    extra = @airflow.supply(room) - schedule[Int(room)]
     extra == 0 or (extra > 0 and is_due_a_flush(day, design, room, minute))
   }
+}
+
+spec fn Frame.keeps_minimums_of(self, design: Design) -> Bool {
+  opaque
+
+  not fan.meets_minimums(design)
+    or every room: Room { @airflow.supply(room) >= design.minimum(room) }
 }
 
 spec fn Frame.moves_windows_of(
@@ -91,6 +101,7 @@ pub fn Replay.new(day: Day, design: Design) -> Replay {
   var openings = all_shut
   for minute in 0..=day_length {
     invariant every level in (if minute == 0 { excess } else { frames[0].excess }) { level == 0 }
+    invariant every earlier in 0..minute { frames[earlier].keeps_schedule_of(day, design, earlier) }
     invariant if minute > 0 { frames[minute - 1].leads_to(excess) }
     invariant openings == if minute == 0 { all_shut } else { frames[minute - 1].openings }
 
@@ -113,7 +124,7 @@ fn Frame.new(
   require before.size == room_count
   claim result.excess == old excess and result.airflow.delivered <= design.fan_size
   claim result.has_breath_of(day, minute) and result.runs_fan_of(day, design, minute)
-  claim result.keeps_schedule_of(day, design, minute)
+  claim result.keeps_schedule_of(day, design, minute) and result.keeps_minimums_of(design)
   claim result.moves_windows_of(day, design, minute, before)
 
   flushed = flushed_rooms(day, design, minute)
@@ -179,6 +190,17 @@ pub proof fn vents_never_exceed_fan(replay: Replay, minute: Minute) {
 pub proof fn no_fan_gives_no_air(replay: Replay, room: Room, minute: Minute) {
   require not replay.design.has_fan
   claim replay.airflow(minute).delivered == 0 and replay.airflow(minute).supply(room) == 0
+}
+
+// Only a fan that's missing, or too small for the minimums, can leave a room short of its own.
+pub proof fn minimums_hold_all_day(replay: Replay, room: Room, minute: Minute) {
+  require replay.design.has_fan
+  require Room.all.sum(other => Int(replay.design.minimum(other))) * 100
+    <= replay.design.fan_size * 60
+  claim replay.airflow(minute).supply(room) >= replay.design.minimums[Int(room)]
+
+  prove fan.meets_minimums(replay.design)
+  prove replay.frames[minute].keeps_minimums_of(replay.design)
 }
 
 // The fan never drowns out a lesson, even one that carries on through the bells.

@@ -23,7 +23,10 @@ fn describe_fan(design: Design) -> Text {
   if design.has_heat_recovery { parts.push("heat recovery") }
 
   rooms = Room.all.count(room => design.minimum(room) > 0)
-  if rooms > 0 { parts.push("{rooms.with_noun("room has", "rooms have")} a minimum") }
+  if rooms > 0 {
+    parts.push("{rooms.with_noun("room has", "rooms have")} a minimum")
+  }
+
   if not meets_minimums(design) { parts.push("fan too small for them") }
   parts.join(" · ")
 }
