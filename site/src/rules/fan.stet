@@ -71,6 +71,14 @@ fn divide_above(flow: Int, weights: [Int], floors: [Int]) -> List<Int> {
     result[i] == floors[i] or (result[i] - 1) * weights.sum() < flow * weights[i]
   }
 
+  // A part that's above its floor is favored over no other, except by rounding.
+  claim every i in 0..weights.size {
+    every j in 0..weights.size {
+      result[i] == floors[i] or (result[i] - 1) * weights[j] <= (result[j] + 1) * weights[i]
+    }
+  }
+
+  claim terminates
   decreases floors.sum()
 
   whole = weights.sum()
@@ -170,6 +178,7 @@ fn quiet_supplies(design: Design, readings: [Int]) -> List<Int> {
   claim result.size == room_count and result.sum() <= quiet_flow(design)
   claim every supply in result { supply >= 0 }
   claim design.has_sensors or result == schedule(design)
+  claim every i in 0..room_count { result[i] >= assured_flows(design)[i] }
   claim if meets_minimums(design) {
     every i in 0..room_count { result[i] >= design.minimums[i] }
   }
@@ -223,6 +232,13 @@ pub fn airflow(design: Design, readings: [Int], flushed: [Room]) -> Airflow {
     Room.all.map(room => if flushed.has(room) { Int(design.share(room)) } else { 0 })
   extra = divide(full_flow(design) - usual.sum(), weights)
   Airflow { delivered: usual.sum() + extra.sum(), supplies: add_flows(usual, extra) }
+}
+
+// Minimums that are too much for the fan all fall short alike, whatever the shares or sensors say.
+pub proof fn small_fan_is_fair(design: Design, readings: [Int], flushed: [Room], room: Room) {
+  require readings.size == room_count and not meets_minimums(design)
+  claim (airflow(design, readings, flushed).supply(room) + 1) * minimum_flows(design).sum()
+    > quiet_flow(design) * design.minimum(room)
 }
 
 fn add_flows(first: [Int], second: [Int]) -> List<Int> {
