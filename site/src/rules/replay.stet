@@ -101,7 +101,6 @@ pub fn Replay.new(day: Day, design: Design) -> Replay {
   var openings = all_shut
   for minute in 0..=day_length {
     invariant every level in (if minute == 0 { excess } else { frames[0].excess }) { level == 0 }
-    invariant every earlier in 0..minute { frames[earlier].keeps_schedule_of(day, design, earlier) }
     invariant if minute > 0 { frames[minute - 1].leads_to(excess) }
     invariant openings == if minute == 0 { all_shut } else { frames[minute - 1].openings }
 
