@@ -210,7 +210,8 @@ test "flipping a switch in a tab that slept keeps the design that another tab ma
   tab = open_designs()
   save_unheard(tab, prepared)
   tab.click("Heat recovery in Design A")
-  expect descriptions(tab)[0] == "3,300 L/s fan · CO₂ sensors · flush · heat recovery"
+  expect descriptions(tab)[0]
+    == "3,300 L/s fan · CO₂ sensors · flush · heat recovery · 9 rooms have a minimum"
 }
 
 fn saved_in(tab: BrowserTab) -> Saved {
