@@ -1,5 +1,6 @@
 // On a touch screen, a swipe up or down scrolls the page and changes nothing.
-import test_tabs { BrowserTab, css, open_blank_tab }
+import test_tabs { BrowserTab, css, open_blank_tab, wait }
+import ./rules/bells { clock_text }
 
 with test_tabs
 
@@ -14,16 +15,24 @@ fn open_on_phone() -> BrowserTab {
   tab
 }
 
+fn scrolled(tab: BrowserTab) -> F64 { -tab.bounding_box(css("main")).y }
+
+// Scrolls a point of the page to where a finger has room to move every way.
+fn scroll_to(tab: BrowserTab, y: F64) {
+  tab.scroll_by(css("h1"), 0.0, -100.0)
+  tab.scroll_by(css("h1"), 0.0, y - 200.0 - scrolled(tab))
+}
+
 // Puts a finger `along` a control, from 0 to 1, and moves it by some pixels. Returns how far the
 // page scrolled.
 fn swipe(tab: BrowserTab, control: Str, along: F64, right: F64, down: F64) -> F64 {
   box = tab.bounding_box(control)
-  (x, y) = (box.width * along, box.height / 2.0)
+  scroll_to(tab, box.y + scrolled(tab))
+  (x, y, before) = (box.width * along, box.height / 2.0, scrolled(tab))
   tab.finger_down(control, x, y)
-  top = tab.bounding_box(css("h1")).y
   tab.finger_move(control, x + right, y + down)
   tab.finger_up()
-  top - tab.bounding_box(css("h1")).y
+  scrolled(tab) - before
 }
 
 // Math's schedule and the whole day's stale air.
@@ -60,4 +69,116 @@ test "a swipe up leaves the fan's size, the opening level and the thresholds alo
 
   expect tab.texts(css(".legend li")) == ["Fresh", "Stuffy from 1,000", "Stale from 1,500"]
   expect tab.texts(css(".plan.side-a .design-title p")) == ["2,000 L/s fan · steady flow"]
+}
+
+// One of each kind.
+const sliders = [
+  "Time of day", "Stuffy threshold", "Stale threshold", "Fan size in Design A",
+  "Share for Hall in Design A", "Windows open at, in Design A",
+]
+
+// Straight up and down, slanted, and barely far enough to scroll.
+const swipes = [(0.0, -80.0), (0.0, 80.0), (30.0, 36.0), (0.0, -19.0)]
+
+test "no swipe up or down moves a slider, from its handle or from anywhere along it" {
+  set_time_limit(240s)
+  (right, down) = each(swipes)
+  tab = open_on_phone()
+  shown = tab.screen()
+  for slider in sliders {
+    value = tab.value(slider)
+    for along in [0.05, 0.3, 0.65, 0.95] {
+      expect swipe(tab, slider, along, right, down) * down < 0.0
+      expect tab.value(slider) == value
+    }
+  }
+
+  expect tab.screen() == shown and tab.stored_keys(:local).is_empty()
+}
+
+// These are found on the page, so one that's added later is tried too. B's are the same as A's.
+test "a swipe from any field or plan scrolls, and changes nothing that's shown or saved" {
+  set_time_limit(240s)
+  tab = open_on_phone()
+  (shown, top) = (tab.screen(), scrolled(tab))
+  for box in tab.bounding_boxes(css(":is(input, select, .picture):not(.side-b *)")) {
+    (x, y) = (box.x + box.width * 0.8, top + box.y + box.height / 2.0)
+    scroll_to(tab, y)
+    before = scrolled(tab)
+    tab.finger_down(css("main"), x, y)
+    tab.finger_move(css("main"), x, y + if before > 0.0 { 40.0 } else { -40.0 })
+    tab.finger_up()
+    expect scrolled(tab) != before
+    expect tab.screen() == shown and tab.stored_keys(:local).is_empty()
+  }
+}
+
+type Ending = turn | interruption | brake
+
+test "a touch that turns upward, is interrupted or stops a gliding page moves nothing" {
+  set_time_limit(120s)
+  tab = open_on_phone()
+  shown = tab.screen()
+  tab.finger_down(math_share, 70.0, 12.0)
+  match each(Ending.all) {
+    :turn => {
+      tab.finger_move(math_share, 86.0, 12.0)
+      tab.finger_move(math_share, 86.0, -60.0)
+      tab.finger_up()
+    }
+    :interruption => tab.cancel_touch()
+    :brake => {
+      // A test's page never glides, so the wheel has it come to rest under the finger.
+      tab.scroll_by(math_share, 0.0, 5.0)
+      tab.finger_up()
+    }
+  }
+
+  expect tab.screen() == shown and tab.stored_keys(:local).is_empty()
+}
+
+test "the day plays on through a swipe from the timeline, and the timeline follows it" {
+  set_time_limit(120s)
+  tab = open_on_phone()
+  tab.set_frame_rate(4)
+  tab.click("Play")
+  expect swipe(tab, "Time of day", 0.1, 0.0, -80.0) > 0.0
+  wait(2s)
+  tab.click("Pause")
+  minute = setting(tab, "Time of day")
+  expect minute > 284 and tab.texts(css("time")) == [clock_text(minute)]
+}
+
+fn setting(tab: BrowserTab, slider: Str) -> Int {
+  tab.value(slider).to_int() else panic("{slider} has no value")
+}
+
+type Means = drag | tap | key | mouse
+
+test "after a swipe, a slider still follows a drag sideways, a tap, the keys and the mouse" {
+  set_time_limit(240s)
+  means = each(Means.all)
+  tab = open_on_phone()
+  for slider in sliders {
+    _ = swipe(tab, slider, 0.5, 0.0, -80.0)
+    (before, shown, box) = (setting(tab, slider), tab.texts(css("main")), tab.bounding_box(slider))
+    match means {
+      :drag => expect swipe(tab, slider, 0.3, box.width * 0.6, 10.0) == 0.0
+      :tap => {
+        tab.finger_down(slider, box.width * 0.9, box.height / 2.0)
+        tab.finger_up()
+      }
+      :key => tab.press_in(slider, "right")
+      :mouse => {
+        tab.point_at(slider, box.width * 0.9, box.height / 2.0)
+        tab.pointer_down()
+        tab.pointer_up()
+      }
+    }
+
+    expect setting(tab, slider) > before and tab.texts(css("main")) != shown
+  }
+
+  tab.click("Reset Design A")
+  expect sliders[3..].map(slider => setting(tab, slider)) == [2000, 36, 1200]
 }
