@@ -6,6 +6,7 @@ import ./focus { Topic }
 import ./keys
 import ./rules/replay { Side }
 import ./study
+import ./swipes
 import ./views/all_days { AllDays }
 import ./views/assumptions { Assumptions }
 import ./views/day_picker { DayPicker }
@@ -27,7 +28,7 @@ claim never uses study.adjust_limits except [Legend, Assumptions]
 claim never uses Storage.set except [study.adjust_design, study.replace_design, study.adjust_limits]
 
 view Page() {
-  <main on.keydown={keys.press(event)}>
+  <main on.keydown={keys.press(event)} on.mount={swipes.guard_sliders()}>
     <header>
       <hgroup>
         <h1>"A School Day’s Air"</h1>
