@@ -29,8 +29,8 @@ test "the average child is weighted by the size of each class" {
   expect Class.all.map(class => tally(exposure.of_class(class), Limits {}).stale)
     == [49, 0, 10, 0, 26, 0]
 
-  // That's (30 * 49 + 26 * 10 + 27 * 26) / 170, or 14.3.
-  expect exposure.stale_per_child(day_length, Limits {}) == 14
+  // That's (30 * 49 + 26 * 10 + 27 * 26) / 83, or 29.3, since the other 87 are at the museum.
+  expect exposure.stale_per_child(day_length, Limits {}) == 29
 
   // On the wet day it's 84.4, where a plain average of the classes would be 83.3.
   expect Exposure(Replay(:wet, steady)).stale_per_child(day_length, Limits {}) == 84

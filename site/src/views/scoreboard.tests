@@ -41,7 +41,7 @@ test "every day is compared, and any of them can be shown" {
   tab = open_tab("/")
   tab.click("Compare all days")
   expect tab.texts(css(".all-days td:nth-child(2)"))
-    == ["84 min", "61 min", "45 min", "151 min", "14 min"]
+    == ["84 min", "61 min", "45 min", "151 min", "29 min"]
   expect tab.texts(css(".all-days td"))[27..36] == [
     "Concert", "151 min", "50 min", "0 min", "0 min", "8.7 kWh", "7.8 kWh", "151.2 kWh",
     "150.7 kWh",
@@ -51,6 +51,21 @@ test "every day is compared, and any of them can be shown" {
   tab.click("Show Concert")
   expect tab.has_text(css(".story"), "120 parents")
   expect tab.texts(css(".measure-stale .amount")) == ["151 min", "50 min"]
+}
+
+test "on the trip day, the average child is one of those in school" {
+  tab = open_tab("/")
+  tab.click("Museum trip")
+  expect tab.texts(css(".side-a .totals dd"))[0] == "16 min a child"
+  tab.click("Foxes")
+  expect tab.has_text(css(".side-a .whole-day"), "Over the whole day: 49 min stale")
+
+  tab.click("Change the designs")
+  expect tab.texts(css(".measure-stale .amount")) == ["29 min", "0 min"]
+  expect tab.has_text(css(".verdict"), "gives a child 29 min less stale air")
+
+  tab.click("Teachers open windows in Design A")
+  expect tab.texts(css(".side-a .amount"))[..2] == ["0 min", "122 min"]
 }
 
 const aired = Design { fan_size: 2000, opens_windows: true }
