@@ -1,5 +1,5 @@
 // The air that one class breathes as it follows its timetable.
-import ./bells { Minute, day_length }
+import ./bells { Minute, Session, day_length }
 import ./days { Day }
 import ./limits { Limits }
 import ./mixing { Excess, outdoor_ppm }
@@ -156,46 +156,79 @@ pub fn tally(taken: [Breath], limits: Limits) -> Tally {
 }
 
 // What every class breathes, in the order of `Class.all`.
-pub type Exposure { by_class: List<List<Breath>> }
+pub type Exposure { day: Day, by_class: List<List<Breath>> }
   claim @by_class.size == Class.all.size and every taken in @by_class { taken.size == day_length }
 
 pub fn Exposure.new(replay: Replay) -> Exposure {
+  claim result.day == replay.day
   claim every class: Class { result.of_class(class) == breaths(replay, class) }
 
-  Exposure { by_class: Class.all.map(class => breaths(replay, class)) }
+  Exposure { day: replay.day, by_class: Class.all.map(class => breaths(replay, class)) }
 }
 
 pub fn Exposure.of_class(self, class: Class) -> [Breath] { @by_class[Int(class)] }
 
-// The minutes of stale air that the average child has had. It's rounded, but is only 0 if no child
-// has had any.
+// The minutes of stale air that the average child in school has had.
 pub fn Exposure.stale_per_child(self, until: Minute, limits: Limits) -> Int {
-  spec total = Class.all.sum(
-    class => class.children * @of_class(class)[..until].count(breath => breath.ppm >= limits.stale)
+  claim is_average(
+    result,
+    @day,
+    Class.all.map(class => @of_class(class)[..until].count(breath => breath.ppm >= limits.stale)),
   )
-  claim (result == 0) == (total == 0)
-  claim (result * school.roll - total).abs() * 2 <= school.roll
-    or (result == 1 and total < school.roll)
 
-  per_child(Class.all.sum(class => class.children * tally(@of_class(class)[..until], limits).stale))
+  per_child(@day, Class.all.map(class => tally(@of_class(class)[..until], limits).stale))
 }
 
 // The same for minutes in a cold draft.
 pub fn Exposure.draft_per_child(self, until: Minute) -> Int {
-  spec total = Class.all.sum(
-    class => class.children * @of_class(class)[..until].count(breath => breath.is_in_draft)
+  claim is_average(
+    result,
+    @day,
+    Class.all.map(class => @of_class(class)[..until].count(breath => breath.is_in_draft)),
   )
-  claim (result == 0) == (total == 0)
-  claim (result * school.roll - total).abs() * 2 <= school.roll
-    or (result == 1 and total < school.roll)
 
   per_child(
-    Class.all.sum(
-      class => class.children * @of_class(class)[..until].count(breath => breath.is_in_draft)
-    )
+    @day,
+    Class.all.map(class => @of_class(class)[..until].count(breath => breath.is_in_draft)),
   )
 }
 
-fn per_child(child_minutes: Int) -> Int {
+// `minutes` has a figure for each class.
+fn per_child(day: Day, minutes: [Int]) -> Int {
+  proved require minutes.size == Class.all.size and every figure in minutes { figure >= 0 }
+  claim is_average(result, day, minutes)
+
+  // However many are away, a day never looks better or worse than it was for everyone in school.
+  claim any class: Class {
+    stays_in_school(day, class) and minutes[Int(class)] <= result
+  }
+
+  claim any class: Class {
+    stays_in_school(day, class) and minutes[Int(class)] >= result
+  }
+
+  child_minutes = Class.all.sum(class => class.children * minutes[Int(class)])
   if child_minutes == 0 { 0 } else { max(1, (child_minutes + school.roll / 2) / school.roll) }
+}
+
+// An average is over the children in school. It's rounded, but is only 0 if none of them has had
+// any.
+spec fn is_average(average: Int, day: Day, minutes: [Int]) -> Bool {
+  require minutes.size == Class.all.size
+
+  children = Class.all.sum(class => if stays_in_school(day, class) { class.children } else { 0 })
+  total = Class.all.sum(class => if stays_in_school(day, class) {
+    class.children * minutes[Int(class)]
+  } else {
+    0
+  })
+
+  (average == 0) == (total == 0)
+    and ((average * children - total).abs() * 2 <= children or (average == 1 and total < children))
+}
+
+spec fn stays_in_school(day: Day, class: Class) -> Bool {
+  every session: Session {
+    session == :home or day.slot_in(class, session).place != :away
+  }
 }

@@ -36,6 +36,16 @@ test "the average child is weighted by the size of each class" {
   expect Exposure(Replay(:wet, steady)).stale_per_child(day_length, Limits {}) == 84
 }
 
+test "those on the trip aren't counted, even for the stale air that they leave through" {
+  exposure = Exposure(Replay(:trip, Design { ..steady, has_fan: false }))
+  strict = Limits { stuffy: 600, stale: 600 }
+  expect Class.all.map(class => tally(exposure.of_class(class), strict).stale)
+    == [338, 4, 328, 4, 331, 4]
+
+  // That's (30 * 338 + 26 * 328 + 27 * 331) / 83, or 332.6.
+  expect exposure.stale_per_child(day_length, strict) == 333
+}
+
 test "a class never inherits more than is in the air" (day: Day, design: Design, class: Class) {
   for breath in breaths(Replay(day, design), class) {
     expect 0 <= breath.inherited <= breath.ppm - 420

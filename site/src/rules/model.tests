@@ -249,15 +249,23 @@ pub fn Model.minutes(
 }
 
 pub fn Model.stale_per_child(self, limits: Limits, until: Int = 420) -> Int {
-  average(Class.all.sum(class => class.children * @minutes(class, limits, until: until).stale))
+  @average(class => @minutes(class, limits, until: until).stale)
 }
 
 pub fn Model.draft_per_child(self, until: Int = 420) -> Int {
-  average(Class.all.sum(class => class.children * @minutes(class, Limits {}, until: until).draft))
+  @average(class => @minutes(class, Limits {}, until: until).draft)
 }
 
-fn average(total: Int) -> Int {
-  max(rounded(total, Class.all.sum(class => class.children)), min(total, 1))
+// Those who are away at noon aren't counted, even for their walk out of the building.
+fn Model.average(self, minutes_of: fn(Class) -> Int) -> Int {
+  var total = 0, children = 0
+  for class in Class.all {
+    if whereabouts(@day, class, 210).place == :away { continue }
+    total += class.children * minutes_of(class)
+    children += class.children
+  }
+
+  max(rounded(total, children), min(total, 1))
 }
 
 pub fn Model.fan_watt_hours(self, until: Int = 420) -> Int {
