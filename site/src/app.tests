@@ -42,6 +42,7 @@ test "the assumptions that are shown are those that the plain model follows" {
     "let in 150 L/s of outdoor air, or 600 in the hall",
     "colder than 5 °C, they’re only ajar and let in a third",
     "On a day colder than 12 °C",
+    "The average child is one who is in school that day",
     "With no fan there are no supplies",
     "less than its minimum is scheduled exactly its minimum",
     "more than the fan can quietly give, they’re all cut back alike",

@@ -79,6 +79,12 @@ pub fn Day.slot_in(self, class: Class, session: Session) -> Slot {
   if is_rained_off { indoors(class.base, :wet_play) } else { planned }
 }
 
+// A class on a trip isn't in school that day, though it sets off from there.
+pub fn Day.children_in_school(self, class: Class) -> Int {
+  is_on_trip = Session.all.any(session => @slot_in(class, session).activity == :trip)
+  if is_on_trip { 0 } else { class.children }
+}
+
 // A class spends a changeover in the corridor, unless it has nowhere else to go.
 pub fn Day.slot_at(self, class: Class, minute: Minute) -> Slot {
   slot = @slot_in(class, bells.session_at(minute))

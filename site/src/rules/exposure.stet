@@ -207,8 +207,13 @@ fn per_child(day: Day, minutes: [Int]) -> Int {
     stays_in_school(day, class) and minutes[Int(class)] >= result
   }
 
-  child_minutes = Class.all.sum(class => class.children * minutes[Int(class)])
-  if child_minutes == 0 { 0 } else { max(1, (child_minutes + school.roll / 2) / school.roll) }
+  children = Class.all.sum(class => day.children_in_school(class))
+  child_minutes = Class.all.sum(class => day.children_in_school(class) * minutes[Int(class)])
+  prove every class: Class {
+    day.children_in_school(class) == if stays_in_school(day, class) { class.children } else { 0 }
+  }
+
+  if child_minutes == 0 { 0 } else { max(1, (child_minutes + children / 2) / children) }
 }
 
 // An average is over the children in school. It's rounded, but is only 0 if none of them has had

@@ -175,6 +175,10 @@ view Counting() {
       "both."
     </p>
     <p>
+      "The average child is one who is in school that day, for stale air and for cold drafts. "
+      "Those on the museum trip aren’t counted at all."
+    </p>
+    <p>
       "Carbon dioxide shows how much of the air has been breathed before. These thresholds are "
       "about ventilation, and aren’t safety limits."
     </p>
