@@ -43,7 +43,7 @@ test "giving one room more takes it from the others" {
 test "each switch has its own effect, and switching it back undoes that" {
   tab = open_at_end_of_day()
   for (name, [stale, fan_energy, heat]) in [
-    ("Flush between lessons", ["64 min a child", "10.3 kWh", "127.7 kWh"]),
+    ("Flush between lessons", ["66 min a child", "10.1 kWh", "126.7 kWh"]),
     ("CO₂ sensors", ["0 min a child", "7.8 kWh", "110.9 kWh"]),
     ("Heat recovery", ["84 min a child", "11.4 kWh", "30.2 kWh"]),
   ] {
@@ -63,6 +63,29 @@ test "a flush shows on the plan, and among the events behind a reading" {
   expect tab.count(css(".flushing")) == 0
   tab.click("Explain English under Design B")
   expect tab.has_text(css(".gap"), "Flushed for 5 min.")
+}
+
+test "a class that's doing sport stops a flush, but one that's eating doesn't" {
+  tab = open_at_end_of_day()
+  tab.click("Flush between lessons in Design A")
+  tab.type("Time of day", "227")
+  expect tab.has_text(css(".news"), "1 class doing sport in the hall")
+  expect tab.count(css(".flushing")) == 0 and numbers(tab, ".side-a .supply.room-hall") == [360]
+
+  // These are 12:17, 09:57 and 15:17, and then 12:17 and 13:17.
+  for (day, minute, flow) in [
+    ("Wet lunch", 227, 1200),
+    ("Wet lunch", 87, 2000),
+    ("Wet lunch", 407, 2000),
+    ("Concert", 227, 1200),
+    ("Concert", 287, 2000),
+  ] {
+    tab.click(day)
+    tab.type("Time of day", "{minute}")
+    expect numbers(tab, ".side-a .totals div:last-child dd") == [flow]
+  }
+
+  expect tab.has_text(css(".news"), "3 classes eating in the hall")
 }
 
 test "a change that's made in mid-play applies to the whole day" {
