@@ -96,10 +96,9 @@ pub fn Model.readings(self, room: Room) -> List<Int> {
 }
 
 pub fn Model.is_flushed(self, room: Room, minute: Int) -> Bool {
-  (ended, next) = changeover(minute) else return false
+  (ended, _) = changeover(minute) else return false
   for class in Class.all {
-    slot = whereabouts(@day, class, minute)
-    if slot.place is :inside(_) and slot == whereabouts(@day, class, next.start) { return false }
+    if whereabouts(@day, class, minute).activity is :lesson | :exam | :singing | :sport { return false }
   }
 
   was_used = @breathed[ended.end - 1][Int(room)] > 0

@@ -210,6 +210,13 @@ pub proof fn lessons_are_quiet(replay: Replay, class: Class, session: Session, m
   claim replay.airflow(minute).delivered <= fan.quiet_flow(replay.design)
 }
 
+// Nor does it drown out a class that's shown being taught, whatever the bells say or it does next.
+pub proof fn teaching_is_quiet(replay: Replay, class: Class, minute: Minute) {
+  require replay.day.slot_at(class, minute).activity is :lesson | :exam | :singing | :sport
+  claim replay.airflow(minute).delivered <= fan.quiet_flow(replay.design)
+  claim replay.flushed_rooms(minute).is_empty()
+}
+
 pub fn Replay.opening(self, room: Room, minute: Minute) -> Opening {
   @frames[minute].openings[Int(room)]
 }
