@@ -35,6 +35,7 @@ test "the assumptions that are shown are those that the plain model follows" {
     "Any adult 320 mL",
     "no more than 60%",
     "asks for 20% of its room’s schedule at 600 ppm, rising to 260% at 1,400 ppm",
+    "none in any room while any class is in a lesson, an exam, singing or sport",
     "draws 0.5 W for each L/s at a crawl. That rises with the square of its speed, to 2 W.",
     "warm the fan’s air to 20 °C, and the windows’ too.",
     "saves 75% of the heat for the fan’s air, and adds 30%",

@@ -92,13 +92,9 @@ pub fn Day.slot_at(self, class: Class, minute: Minute) -> Slot {
   if @slot_in(class, next).place == slot.place { slot } else { indoors(:corridor, :walking) }
 }
 
-// Whether this minute is in a changeover that some class works through, in a double lesson.
-pub fn Day.is_mid_lesson(self, minute: Minute) -> Bool {
-  next = bells.changing_to(minute) else return false
-  Class.all.any(class => {
-    slot = @slot_in(class, next)
-    slot.place is :inside(_) and slot == @slot_in(class, bells.session_at(minute))
-  })
+// Whether any class is being taught. That can go on through a changeover, if the class stays put.
+pub fn Day.is_teaching(self, minute: Minute) -> Bool {
+  Class.all.any(class => @slot_at(class, minute).activity is :lesson | :exam | :singing | :sport)
 }
 
 pub fn Day.classes_in(self, place: Place, minute: Minute) -> List<Class> {

@@ -98,7 +98,9 @@ pub fn Model.readings(self, room: Room) -> List<Int> {
 pub fn Model.is_flushed(self, room: Room, minute: Int) -> Bool {
   (ended, _) = changeover(minute) else return false
   for class in Class.all {
-    if whereabouts(@day, class, minute).activity is :lesson | :exam | :singing | :sport { return false }
+    if whereabouts(@day, class, minute).activity is :lesson | :exam | :singing | :sport {
+      return false
+    }
   }
 
   was_used = @breathed[ended.end - 1][Int(room)] > 0

@@ -153,14 +153,14 @@ fn Frame.stir(self, room: Room, level: Excess) -> Excess {
 }
 
 // A flush lasts for a changeover, and clears the rooms that were in use just before it. It's
-// too loud to teach over, and one fan serves every room, so a double lesson anywhere rules it out.
+// too loud to teach over, and one fan serves every room, so teaching anywhere rules it out.
 fn flushed_rooms(day: Day, design: Design, minute: Minute) -> List<Room> {
   claim every room: Room {
     result.has(room) == is_due_a_flush(day, design, room, minute)
   }
 
   if not design.has_fan or not design.has_flush { return [] }
-  if bells.changing_to(minute) is none or day.is_mid_lesson(minute) { return [] }
+  if bells.changing_to(minute) is none or day.is_teaching(minute) { return [] }
   ended = bells.session_at(minute)
   Room.all.filter(room => design.share(room) > 0 and day.crowd(room, ended.start).people() > 0)
 }
@@ -169,7 +169,9 @@ spec fn is_due_a_flush(day: Day, design: Design, room: Room, minute: Minute) -> 
   design.has_fan
     and design.has_flush
     and bells.changing_to(minute) is not none
-    and not day.is_mid_lesson(minute)
+    and every class: Class {
+      day.slot_at(class, minute).activity is not :lesson | :exam | :singing | :sport
+    }
     and design.share(room) > 0
     and day.crowd(room, bells.session_at(minute).start).people() > 0
 }

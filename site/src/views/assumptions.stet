@@ -88,8 +88,9 @@ view Fan() {
     </p>
     <p>
       "A flush runs the fan flat out for a changeover, and sends the extra to the rooms that "
-      "were just used. That’s too loud to teach over, so there’s none while any class is in a "
-      "double lesson. The ducts can carry any flow."
+      "were just used. That’s too loud to teach over, so there’s none in any room while any "
+      "class is in a lesson, an exam, singing or sport. A class that’s only eating doesn’t stop "
+      "one. The ducts can carry any flow."
     </p>
     <p>"With no fan there are no supplies, flush or fan energy, whatever its settings say."</p>
   </Card>
