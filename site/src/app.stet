@@ -1,4 +1,5 @@
 // A School Day's Air: one made-up school day, replayed under two ventilation designs.
+import site
 import widgets/tabs
 import widgets/toasts
 import widgets/tooltips
@@ -18,6 +19,9 @@ import ./views/plan { Plan }
 import ./views/rooms { RoomPeaks }
 import ./views/scoreboard { Scoreboard }
 import ./views/transport { Transport }
+
+// The site finds its files from its own address, so it works in any folder of a website.
+const config = site.Config { base: "./" }
 
 // Every result follows from the day, the designs and the thresholds, and only their own controls
 // can change those. So playing, rewinding and looking around can't.
