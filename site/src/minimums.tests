@@ -153,7 +153,8 @@ test "a fan that's too small for the minimums stays quiet, and the page says wha
   expect summary(tab, :a).ends_with("3 rooms have a minimum · fan too small for them")
   expect note(tab, :a)
     == "The minimums add up to 1,600 L/s, but the fan’s quiet speed is 1,200. So they’re all cut "
-      + "back alike, and the shares get nothing. They need a fan of at least 2,700 L/s."
+      + "back alike, and the shares get nothing. They need a fan of at least 2,700 L/s. "
+      + "That size covers only the minimums."
 
   tab.type("Fan size in Design A", "2700")
   expect [Room.science, :art, :hall].map(room => vent(tab, :a, room)) == [600, 600, 400]
@@ -162,7 +163,50 @@ test "a fan that's too small for the minimums stays quiet, and the page says wha
   for room in [Room.english, :math, :history] { set_minimum(tab, :a, room, 600) }
   expect note(tab, :a).ends_with("Even the largest fan is too small for them.")
   set_minimum(tab, :a, :hall, 0)
-  expect note(tab, :a).ends_with("They need a fan of at least 5,000 L/s.")
+  expect note(tab, :a).ends_with("at least 5,000 L/s. That size covers only the minimums.")
+}
+
+fn is_warned(tab: BrowserTab, side: Side) -> Bool {
+  tab.count(css(".side-{side.name} .schedule-note.danger")) == 1
+}
+
+test "a fan that covers only the minimums gets a warning, which names the rooms with no air" {
+  tab = open_designs("Wet lunch")
+  for room in [Room.science, :art, :music] { set_minimum(tab, :a, room, 600) }
+  expect note(tab, :a).ends_with("at least 3,000 L/s. That size covers only the minimums.")
+
+  tab.type("Fan size in Design A", "3000")
+  expect is_warned(tab, :a) and all_day(tab, :a, "stale") == "196 min"
+  expect note(tab, :a)
+    == "The minimums add up to 1,800 L/s, and the fan’s quiet speed is 1,800. That leaves no air "
+      + "in the schedule for English, Math, History, Library, Hall and Corridor."
+
+  tab.type("Fan size in Design A", "3100")
+  expect schedule(tab, :a).all(flow => flow > 0) and not is_warned(tab, :a)
+}
+
+fn explain_english_in_b(tab: BrowserTab) -> Text {
+  go_to(tab, 9, 55)
+  tab.press_in("Explain English under Design B", "enter")
+  tab.texts(css("dialog .cause p"))[0]
+}
+
+test "a room whose share of what's left rounds to nothing is named, and blames the fan" {
+  tab = open_designs("Wet lunch")
+  tab.type("Fan size in Design B", "1000")
+  set_minimum(tab, :b, :art, 590)
+  expect explain_english_in_b(tab)
+    .ends_with("0.0 L/s of fresh air each. The fan’s quiet limit held the room back for 55 min.")
+  expect reading(tab, :b, :english) == 2892
+  expect is_warned(tab, :b) and note(tab, :b).ends_with("no air in the schedule for English.")
+}
+
+test "a room that's shut off gets no warning, and blames its share" {
+  tab = open_designs("Wet lunch")
+  tab.type("Share for English in Design B", "0")
+  expect not is_warned(tab, :b)
+  expect explain_english_in_b(tab)
+    .ends_with("0.0 L/s of fresh air each. The room had all that its share allows for 55 min.")
 }
 
 test "with no shares, the minimums aren't called the fan's quiet speed" {
