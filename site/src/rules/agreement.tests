@@ -1,4 +1,5 @@
 // The rules give exactly what the plain model does, in every minute of the day.
+import random
 import ./bells { Minute, day_length }
 import ./causes
 import ./days { Day }
@@ -129,14 +130,13 @@ test "a reading is divided among its events as the plain model divides it" (
   }
 }
 
-// The fan is blamed just when a room got less than it wanted, or the minimums took all of the air.
+// The fan is blamed just when a room got less than it wanted, or its share was left no air.
 // Otherwise the room's share or minimum is, just when no reading could have won it more.
 fn expect_fair_blame(day: Day, design: Design) {
   (replay, plain) = (Replay(day, design), Model(day, design))
-  spare = design.fan_size * 3 / 5 - design.minimums.sum(minimum => Int(minimum))
   for room in Room.all {
     minimum = design.minimums[Int(room)]
-    is_left_out = spare <= 0 and minimum == 0 and design.shares[Int(room)] > 0
+    is_left_out = plain.schedule[Int(room)] == 0 and design.shares[Int(room)] > 0
     for event in causes.events_behind(replay, room, day_length) {
       var due = causes.Service {}
       for minute in event.start..event.end {
@@ -175,6 +175,35 @@ test "under the sample designs, every event blames what held its room back" {
 test "under any design, every event blames what held its room back" (day: Day, design: Design) {
   set_time_limit(120s)
   expect_fair_blame(day, design)
+}
+
+// A design whose minimums leave no more than 30 L/s of the fan's quiet speed for the shares.
+pub fn tight_design(seed: u64) -> Design {
+  var rng = random.new(seed)
+  var design = Design {
+    fan_size: 1000 + 100 * rng.below(41),
+    has_sensors: rng.below(2) == 0,
+    has_flush: rng.below(2) == 0,
+  }
+
+  for edit share in design.shares { share = [0, 1, 10, 60][rng.below(4)] }
+
+  var rooms: List<Room> = Room.all, left = design.fan_size * 3 / 5 - 10 * rng.below(4)
+  rng.shuffle(edit rooms)
+  for room in rooms {
+    design.minimums[Int(room)] = min(left, 600)
+    left -= min(left, 600)
+  }
+
+  design
+}
+
+test "when the minimums only just fit, every event blames what held its room back" (
+  day: Day,
+  seed: u64,
+) {
+  set_time_limit(120s)
+  expect_fair_blame(day, tight_design(seed))
 }
 
 test "under any design, every event reports its windows as they were" (day: Day, design: Design) {

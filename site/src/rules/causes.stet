@@ -67,6 +67,15 @@ pub data Service {
 }
 
 pub fn service(replay: Replay, room: Room, event: Event) -> Service {
+  // If a room has a share and is scheduled no air, the fan is to blame whenever it isn't flushed.
+  spec is_airless = replay.design.has_fan
+    and replay.design.share(room) > 0
+    and fan.schedule(replay.design)[Int(room)] == 0
+  claim if is_airless { result.share_limited_minutes == 0 }
+  claim if is_airless and event.start <= event.end {
+    result.fan_limited_minutes + result.flushed_minutes == event.end - event.start
+  }
+
   scheduled = fan.schedule(replay.design)[Int(room)]
   minimum = replay.design.minimum(room)
   has_sensors = replay.design.has_fan and replay.design.has_sensors

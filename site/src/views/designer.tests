@@ -1,7 +1,8 @@
 // To work these figures out again, see rules/model.tests.
 import test_tabs { BrowserTab, css, open_tab, role, wait }
+import ../rules/agreement { tight_design }
 import ../rules/model { Model }
-import ./scene { Scene, numbers, open_scene, unusual }
+import ./scene { Scene, numbers, open_scene, set_design, unusual }
 
 with test_tabs
 
@@ -173,11 +174,37 @@ test "the opening level runs from 800 to 2,500 ppm in steps of 50" {
   }
 }
 
+// The note warns just when the minimums don't fit or a room's share gets no air. If they fit, it
+// names those rooms and no others.
+fn expect_honest_note(tab: BrowserTab, side: Side, plain: Model) {
+  design = plain.design
+  is_over = design.minimums.sum(minimum => Int(minimum)) > design.fan_size * 3 / 5
+  airless = Room.all.filter(room => design.shares[Int(room)] > 0 and plain.schedule[Int(room)] == 0)
+  note = ".side-{side.name} .schedule-note"
+  expect (tab.count(css("{note}.danger")) == 1)
+    == (design.has_fan and (is_over or airless.size > 0))
+  if design.has_fan and not is_over {
+    words = tab.texts(css(note))[0]
+    expect Room.all.filter(room => words.contains(room.label)) == airless
+  }
+}
+
+test "when the minimums only just fit, the note names every room that they leave with no air" {
+  set_time_limit(240s)
+  design = tight_design(u64(each(0..12)))
+  tab = open_at_end_of_day()
+  set_design(tab, :b, design)
+  expect_honest_note(tab, :b, Model(:wet, design))
+  tab.click("No fan in Design B")
+  expect_honest_note(tab, :b, Model(:wet, Design { ..design, has_fan: false }))
+}
+
 pub fn expect_designers(tab: BrowserTab, scene: Scene) {
   for side in Side.all {
     (panel, plain) = (".designer.side-{side.name}", scene.model(side))
     scheduled = Model(scene.day, Design { ..plain.design, has_sensors: false }).supplies[0]
     expect numbers(tab, "{panel} .damper .flow-rate") == scheduled
+    expect_honest_note(tab, side, plain)
     for room in Room.all {
       stale = plain.readings(room)[1..].count(ppm => ppm >= scene.limits.stale)
       expect tab.attribute(css("{panel} .room-{room.name} svg"), "aria-label")
