@@ -1,7 +1,6 @@
 // Traces a reading back to the events behind it.
 import ./bells { Minute }
 import ./days { Crowd }
-import ./design { Design }
 import ./fan
 import ./mixing { outdoor_ppm }
 import ./replay { Replay }
@@ -79,9 +78,15 @@ pub fn service(replay: Replay, room: Room, event: Event) -> Service {
   scheduled = fan.schedule(replay.design)[Int(room)]
   minimum = replay.design.minimum(room)
   has_sensors = replay.design.has_fan and replay.design.has_sensors
-  is_starved = is_starved_by_fan(replay.design, room, scheduled)
+  is_starved =
+    (replay.design.has_fan and scheduled < minimum) or fan.airless_rooms(replay.design).has(room)
   var given = Service {}, supplied = 0
   for minute in event.start..event.end {
+    invariant if is_airless {
+      given.share_limited_minutes == 0
+        and given.fan_limited_minutes + given.flushed_minutes == minute - event.start
+    }
+
     supply = replay.airflow(minute).supply(room)
     supplied += supply
     if replay.flushed_rooms(minute).has(room) {
@@ -100,12 +105,6 @@ pub fn service(replay: Replay, room: Room, event: Event) -> Service {
   }
 
   Service { ..given, average_supply: F64(supplied) / F64(event.end - event.start) }
-}
-
-fn is_starved_by_fan(design: Design, room: Room, scheduled: Int) -> Bool {
-  if not design.has_fan { return false }
-  is_used_up = fan.minimum_flows(design).sum() >= fan.quiet_flow(design)
-  scheduled < design.minimum(room) or (is_used_up and scheduled == 0 and design.share(room) > 0)
 }
 
 // What a room's windows did during an event. Their flow is averaged over the whole event.

@@ -151,6 +151,13 @@ pub fn schedule(design: Design) -> List<Int> {
   divide_above(quiet_flow(design), design.shares.map(share => Int(share)), assured_flows(design))
 }
 
+// The rooms that have a share of a fan, but that the minimums leave with no air in the schedule.
+// A share of the last few liters can round to nothing, so this can happen with air to spare.
+pub fn airless_rooms(design: Design) -> List<Room> {
+  scheduled = schedule(design)
+  Room.all.filter(room => design.has_fan and design.share(room) > 0 and scheduled[Int(room)] == 0)
+}
+
 pub proof fn short_share_gets_exactly_its_minimum(design: Design, room: Room) {
   spec shares = design.shares.map(share => Int(share)).sum()
 

@@ -9,6 +9,7 @@ import ../rules/replay { Side }
 import ../rules/school { Room }
 import ../rules/spells { spells }
 import ../study
+import ./event_words { list_in_words }
 import ./labels { DesignTitle }
 
 const fan_step = 100
@@ -118,14 +119,20 @@ view Dampers(side: Side, current: Design) {
 
 view ScheduleNote(current: Design, total: Int) {
   live is_too_small = current.has_fan and not fan.meets_minimums(current)
+  live airless: List<Text> = fan.airless_rooms(current).map(room => room.label)
+  live is_warning = @is_too_small or not @airless.is_empty()
+  live minimums = fan.minimum_flows(current).sum()
 
-  <p class="schedule-note" class.muted={not @is_too_small} class.danger={@is_too_small}>
+  <p class="schedule-note" class.muted={not @is_warning} class.danger={@is_warning}>
     if not current.has_fan {
       "There’s no fan. Its settings are kept for when it returns."
     } else if @is_too_small {
-      "The minimums add up to {fan.minimum_flows(current).sum().with_commas()} L/s, but the fan’s "
-      "quiet speed is {total.with_commas()}. So they’re all cut back alike, and the shares get "
-      "nothing. {fan_advice(current)}"
+      "The minimums add up to {@minimums.with_commas()} L/s, but the fan’s quiet speed is "
+      "{total.with_commas()}. So they’re all cut back alike, and the shares get nothing. "
+      {fan_advice(current)}
+    } else if not @airless.is_empty() {
+      "The minimums add up to {@minimums.with_commas()} L/s, and the fan’s quiet speed is "
+      "{total.with_commas()}. That leaves no air in the schedule for {list_in_words(@airless)}."
     } else if total == 0 {
       "Every room is shut off, so the fan delivers nothing."
     } else if total < fan.quiet_flow(current) {
@@ -139,7 +146,8 @@ view ScheduleNote(current: Design, total: Int) {
 fn fan_advice(current: Design) -> Text {
   for fan_size in smallest_fan..=largest_fan by fan_step {
     if fan.meets_minimums(Design { ..current, fan_size }) {
-      return "They need a fan of at least {fan_size.with_commas()} L/s."
+      return "They need a fan of at least {fan_size.with_commas()} L/s. "
+        + "That size covers only the minimums."
     }
   }
 

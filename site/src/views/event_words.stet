@@ -4,7 +4,7 @@ import ../rules/days { Crowd }
 import ../rules/fan { sensor_full }
 import ../rules/school { Class }
 
-fn list_in_words(items: [Text]) -> Text {
+pub fn list_in_words(items: [Text]) -> Text {
   last = items.last() else return ""
   if items.size == 1 { last } else { "{items[..items.size - 1].join(", ")} and {last}" }
 }
