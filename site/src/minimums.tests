@@ -185,6 +185,25 @@ test "a fan that covers only the minimums gets a warning, which names the rooms 
   expect schedule(tab, :a).all(flow => flow > 0) and not is_warned(tab, :a)
 }
 
+test "a room that the minimums leave no air is still flushed, and its lesson blames the fan" {
+  tab = open_designs("Wet lunch")
+  tab.type("Fan size in Design A", "3000")
+  tab.click("Flush between lessons in Design A")
+  for room in [Room.science, :music, :art] { set_minimum(tab, :a, room, 600) }
+  expect is_warned(tab, :a)
+  expect note(tab, :a).ends_with("for English, Math, History, Library, Hall and Corridor.")
+
+  go_to(tab, 9, 57)
+  expect numbers(tab, ".side-a .supply") == [193, 194, 193, 832, 0, 794, 794, 0, 0]
+
+  go_to(tab, 10, 0)
+  tab.press_in("Explain English under Design A", "enter")
+  expect tab.texts(css(".gap"))
+    == ["Empty for 5 min, going from 2,892 to 2,169 ppm. Flushed for 5 min."]
+  expect tab.texts(css(".cause p"))[0]
+    .ends_with("each. The fan’s quiet limit held the room back for 55 min.")
+}
+
 fn explain_english_in_b(tab: BrowserTab) -> Text {
   go_to(tab, 9, 55)
   tab.press_in("Explain English under Design B", "enter")
@@ -227,6 +246,21 @@ test "with no fan a minimum does nothing, and is kept for when the fan returns" 
   tab.click("No fan in Design A")
   expect vent(tab, :a, :art) == 150
   expect summary(tab, :a) == "2,000 L/s fan · steady flow · 1 room has a minimum"
+}
+
+test "with no fan, minimums that were too much for it bring no warning and no blame" {
+  tab = open_designs("Wet lunch")
+  for room in [Room.science, :music, :art] { set_minimum(tab, :a, room, 600) }
+  expect tab.count(css(":is(.room-science, .room-music, .room-art) .danger")) == 3
+  expect is_warned(tab, :a) and tab.count(css(".danger")) == 4
+
+  tab.click("No fan in Design A")
+  expect tab.count(css(".danger")) == 0 and summary(tab, :a) == "No fan"
+  go_to(tab, 9, 55)
+  expect reading(tab, :a, :science) == 2344
+  tab.press_in("Explain Science under Design A", "enter")
+  expect tab.texts(css(".cause p"))
+    == ["From 09:00: 31 people for 55 min, with 0.0 L/s of fresh air each."]
 }
 
 test "on a phone, a room's minimum is beside its share, and both are big enough to touch" {

@@ -34,6 +34,17 @@ test "copying a design can be undone, and a design can be reset" {
   expect descriptions(tab)[1] == "2,400 L/s fan · CO₂ sensors"
 }
 
+test "Undo goes back only one Copy or Reset of a design" {
+  tab = open_designs()
+  tab.type("Minimum for Art in Design A", "150")
+  tab.click("Copy from B")
+  tab.click("Reset Design A")
+  expect tab.count("Undo") == 1
+  tab.click("Undo")
+  expect descriptions(tab)[0] == "2,400 L/s fan · CO₂ sensors"
+  expect tab.value("Minimum for Art in Design A") == "0" and tab.count("Undo") == 0
+}
+
 test "Undo is withdrawn once it would lose a later change, from this tab or another" {
   tabs = [open_designs(), open_designs()]
   tabs[0].click("Copy from A")
@@ -64,6 +75,22 @@ test "a saved fan that's out of range isn't loaded" {
   )
   tab.visit("/")
   expect descriptions(tab)[0] == "{shown} L/s fan · steady flow"
+}
+
+test "a save with a minimum that no control can give is set aside, whole and without a word" {
+  saved = `{"designs":[{"fan_size":3100,"minimums":[0,0,0,0,0,0,?,0,0]},{"fan_size":3000}],`
+    + `"limits":{"stuffy":900,"stale":1400}}`
+  tab = open_blank_tab()
+  tab.store(:local, "study", saved.replace("?", "5"))
+  tab.visit("/")
+  expect descriptions(tab) == ["2,000 L/s fan · steady flow", "2,400 L/s fan · CO₂ sensors"]
+  expect tab.value("Stuffy threshold") == "1000" and tab.value("Stale threshold") == "1500"
+  expect tab.screen() == open_tab("/", browser: "unused").screen()
+
+  // Nothing else is wrong with it.
+  tab.store(:local, "study", saved.replace("?", "10"))
+  tab.reload()
+  expect descriptions(tab)[0] == "3,100 L/s fan · steady flow · 1 room has a minimum"
 }
 
 fn expect_aired(tab: BrowserTab, side: Side) {

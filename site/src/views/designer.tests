@@ -55,6 +55,19 @@ test "each switch has its own effect, and switching it back undoes that" {
   }
 }
 
+test "a sensor can give a fresh room more than its schedule, and pays no heed to the thresholds" {
+  tab = open_at_end_of_day()
+  tab.type("Time of day", "49")
+  for (stuffy, stale, word) in [("1000", "1500", "fresh"), ("600", "900", "stale")] {
+    tab.type("Stuffy threshold", stuffy)
+    tab.type("Stale threshold", stale)
+    expect tab.count(css(".side-b .room-math .face.{word}")) == 1
+    expect numbers(tab, ".side-b .room-math .reading") == [999]
+    expect numbers(tab, ".side-b .supply.room-math") == [166]
+    expect numbers(tab, ".side-b .room-math .flow-rate") == [120]
+  }
+}
+
 test "a flush shows on the plan, and among the events behind a reading" {
   tab = open_at_end_of_day()
   tab.click("Flush between lessons in Design B")

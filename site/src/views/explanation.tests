@@ -42,6 +42,17 @@ test "the rain and the parents are named" {
   ]
 }
 
+test "the concert's parents don't leave by the corridor" {
+  tab = open_tab("/")
+  tab.click("Concert")
+  tab.type("Time of day", "410")
+  tab.press_in("Explain Corridor under Design A", "enter")
+  expect tab.texts(css("dialog .side-a .pill")) == ["1,087 ppm"]
+  expect tab.texts(css(".cause b"))[0] == "Walking: the whole school"
+  expect tab.texts(css(".cause p"))[0]
+    == "From 15:15: 176 people for 5 min, with 0.7 L/s of fresh air each."
+}
+
 test "selecting pauses the day, and an unused room has only outdoor air to show" {
   tab = open_tab("/")
   tab.click("From the start")

@@ -53,6 +53,23 @@ test "every day is compared, and any of them can be shown" {
   expect tab.texts(css(".measure-stale .amount")) == ["151 min", "50 min"]
 }
 
+test "a heading sorts the days by its figures, and selecting it again reverses them" {
+  tab = open_tab("/")
+  tab.click("Compare all days")
+  cells = css(".all-days td:nth-child(-n + 2)")
+  rising: List<List<Text>> = [
+    ["Museum trip", "29 min"],
+    ["Frosty exams", "45 min"],
+    ["Fine day", "61 min"],
+    ["Wet lunch", "84 min"],
+    ["Concert", "151 min"],
+  ]
+  for rows in [rising, rising.reversed()] {
+    tab.click("A: stale air a child")
+    expect tab.texts(cells) == rows.flat_map(row => row)
+  }
+}
+
 test "on the trip day, the average child is one of those in school" {
   tab = open_tab("/")
   tab.click("Museum trip")
@@ -113,6 +130,29 @@ test "sensors ask for less when windows open, and the other design is left alone
   expect tab.texts(css(".side-b .amount"))[..4] == ["0 min", "117 min", "7.3 kWh", "166.1 kWh"]
   expect tab.texts(css(".side-a")) == other
   expect tab.has_text(css(".verdict"), "151 min less stale air and 117 min more cold draft, takes")
+}
+
+test "the running totals end at the whole day's results, and at that day's row among all days" {
+  set_time_limit(120s)
+  design = Design {
+    ..aired,
+    has_flush: true,
+    has_heat_recovery: true,
+    opening_level: 1400,
+  }.with_lock(:music, true).with_minimum(:hall, 500)
+
+  tab = open_scene(Scene { day: :trip, designs: [design, Scene {}.designs[1]] }, :days)
+  tab.type("Time of day", "210")
+  expect tab.texts(css(".side-a .totals dd"))[..4]
+    == ["10 min a child", "20 min a child", "6.3 kWh", "14.8 kWh"]
+  tab.type("Time of day", "420")
+  expect tab.texts(css(".side-a .totals dd"))[..4]
+    == ["22 min a child", "44 min a child", "13.1 kWh", "30.3 kWh"]
+
+  expect tab.texts(css(".side-a .amount"))
+    == ["22 min", "44 min", "13.1 kWh", "30.3 kWh", "3.9 kWh"]
+  expect tab.texts(css(".all-days tr:has(.chosen) td:nth-child(even)"))
+    == ["22 min", "44 min", "13.1 kWh", "30.3 kWh"]
 }
 
 // The same five, each under A and then B.
