@@ -5,6 +5,7 @@ import ./fan
 import ./mixing { outdoor_ppm }
 import ./replay { Replay }
 import ./school { Room }
+import ./shortfall { Shortfall }
 import ./spells { spells }
 
 // A stretch in which one crowd, or nobody, was in the room. `ppm` is its part of the reading.
@@ -78,8 +79,7 @@ pub fn service(replay: Replay, room: Room, event: Event) -> Service {
   scheduled = fan.schedule(replay.design)[Int(room)]
   minimum = replay.design.minimum(room)
   has_sensors = replay.design.has_fan and replay.design.has_sensors
-  is_starved =
-    (replay.design.has_fan and scheduled < minimum) or fan.airless_rooms(replay.design).has(room)
+  is_starved = Shortfall(replay.design).has(room)
   var given = Service {}, supplied = 0
   for minute in event.start..event.end {
     invariant if is_airless {

@@ -4,6 +4,7 @@ import ./school { Room, room_count }
 
 pub const smallest_fan = 1000
 pub const largest_fan = 5000
+pub const fan_step = 100
 pub const widest_share = 60
 pub const highest_minimum = 600
 pub const minimum_step = 10

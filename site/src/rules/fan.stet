@@ -124,6 +124,7 @@ fn zeroed(take numbers: List<Int>, at: Int) -> List<Int> {
 
 pub fn minimum_flows(design: Design) -> List<Int> { design.minimums.map(minimum => Int(minimum)) }
 
+// A missing fan has no flow, so it meets no minimum. What to tell someone is in shortfall.stet.
 pub fn meets_minimums(design: Design) -> Bool { minimum_flows(design).sum() <= quiet_flow(design) }
 
 // What each room is sure to get. That's its minimum, unless the minimums add up to more than the
@@ -149,13 +150,6 @@ pub fn schedule(design: Design) -> List<Int> {
   }
 
   divide_above(quiet_flow(design), design.shares.map(share => Int(share)), assured_flows(design))
-}
-
-// The rooms that have a share of a fan, but that the minimums leave with no air in the schedule.
-// A share of the last few liters can round to nothing, so this can happen with air to spare.
-pub fn airless_rooms(design: Design) -> List<Room> {
-  scheduled = schedule(design)
-  Room.all.filter(room => design.has_fan and design.share(room) > 0 and scheduled[Int(room)] == 0)
 }
 
 pub proof fn short_share_gets_exactly_its_minimum(design: Design, room: Room) {

@@ -1,18 +1,17 @@
 // The controls for one design.
 import ../rules/bells { day_length }
 import ../rules/design {
-  Design, highest_minimum, highest_opening, largest_fan, lowest_opening, minimum_step, smallest_fan,
-  widest_share,
+  Design, fan_step, highest_minimum, highest_opening, largest_fan, lowest_opening, minimum_step,
+  smallest_fan, widest_share,
 }
 import ../rules/fan
 import ../rules/replay { Side }
 import ../rules/school { Room }
+import ../rules/shortfall { Shortfall, fan_size_needed }
 import ../rules/spells { spells }
 import ../study
 import ./event_words { list_in_words }
 import ./labels { DesignTitle }
-
-const fan_step = 100
 
 pub view Designer(side: Side) {
   live current = study.design_of(side)
@@ -82,6 +81,7 @@ view Switches(side: Side, current: Design) {
 
 view Dampers(side: Side, current: Design) {
   live schedule = fan.schedule(current)
+  live short = Shortfall(current)
 
   <div class="setting headings muted">
     <span>"Room"</span>
@@ -105,28 +105,23 @@ view Dampers(side: Side, current: Design) {
         on.input={study.adjust_design(side, :share(room, value))}
       />
       <MinimumPicker side={side} current={current} room={room}/>
-      <span
-        class="flow-rate"
-        class.danger={current.has_fan and @schedule[Int(room)] < current.minimum(room)}
-      >
+      <span class="flow-rate" class.danger={@short.under_minimum.has(room)}>
         "{@schedule[Int(room)].with_commas()} L/s"
       </span>
       <DayStrip side={side} room={room}/>
     </div>
   }
-  <ScheduleNote current={current} total={@schedule.sum()}/>
+  <ScheduleNote current={current} total={@schedule.sum()} short={@short}/>
 }
 
-view ScheduleNote(current: Design, total: Int) {
-  live is_too_small = current.has_fan and not fan.meets_minimums(current)
-  live airless: List<Text> = fan.airless_rooms(current).map(room => room.label)
-  live is_warning = @is_too_small or not @airless.is_empty()
+view ScheduleNote(current: Design, total: Int, short: Shortfall) {
+  live airless: List<Text> = short.airless.map(room => room.label)
   live minimums = fan.minimum_flows(current).sum()
 
-  <p class="schedule-note" class.muted={not @is_warning} class.danger={@is_warning}>
+  <p class="schedule-note" class.muted={short.is_empty()} class.danger={not short.is_empty()}>
     if not current.has_fan {
       "There’s no fan. Its settings are kept for when it returns."
-    } else if @is_too_small {
+    } else if short.is_fan_too_small() {
       "The minimums add up to {@minimums.with_commas()} L/s, but the fan’s quiet speed is "
       "{total.with_commas()}. So they’re all cut back alike, and the shares get nothing. "
       {fan_advice(current)}
@@ -144,14 +139,8 @@ view ScheduleNote(current: Design, total: Int) {
 }
 
 fn fan_advice(current: Design) -> Text {
-  for fan_size in smallest_fan..=largest_fan by fan_step {
-    if fan.meets_minimums(Design { ..current, fan_size }) {
-      return "They need a fan of at least {fan_size.with_commas()} L/s. "
-        + "That size covers only the minimums."
-    }
-  }
-
-  "Even the largest fan is too small for them."
+  size = fan_size_needed(current) else return "Even the largest fan is too small for them."
+  "They need a fan of at least {size.with_commas()} L/s. That size covers only the minimums."
 }
 
 // A list lets a finger pick an exact figure, which a slider with 61 steps wouldn't.

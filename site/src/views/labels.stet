@@ -1,10 +1,10 @@
 // Small pieces of wording that several views share.
 import ../rules/design { Design }
 import ../rules/energy
-import ../rules/fan { meets_minimums }
 import ../rules/outcome { Measure }
 import ../rules/replay { Side }
 import ../rules/school { Room }
+import ../rules/shortfall { Shortfall }
 import ../study
 
 fn tenths_text(tenths: Int) -> Text { "{tenths / 10}.{tenths % 10}" }
@@ -27,7 +27,7 @@ fn describe_fan(design: Design) -> Text {
     parts.push("{rooms.with_noun("room has", "rooms have")} a minimum")
   }
 
-  if not meets_minimums(design) { parts.push("fan too small for them") }
+  if Shortfall(design).is_fan_too_small() { parts.push("fan too small for them") }
   parts.join(" · ")
 }
 
