@@ -54,10 +54,7 @@ pub fn readings_if_emptied(replay: Replay, room: Room, emptied: Minute) -> List<
   readings
 }
 
-// What the fan did for a room during an event. A sensor is held back by the fan if it gets less
-// than it asks for. If it gets all that it could ever ask for, it's held back by the room's own
-// share or minimum, whichever set its schedule. With or without sensors, the fan is to blame if it
-// can't meet the room's minimum, or if the minimums leave it nothing for the room's share.
+// What the fan did for a room during an event. A minute in a flush is blamed on nothing.
 pub data Service {
   average_supply: F64 = 0.0,
   flushed_minutes: Int = 0,
@@ -77,9 +74,7 @@ pub fn service(replay: Replay, room: Room, event: Event) -> Service {
   }
 
   scheduled = fan.schedule(replay.design)[Int(room)]
-  minimum = replay.design.minimum(room)
-  has_sensors = replay.design.has_fan and replay.design.has_sensors
-  is_starved = Shortfall(replay.design).has(room)
+  is_short = Shortfall(replay.design).has(room)
   var given = Service {}, supplied = 0
   for minute in event.start..event.end {
     invariant if is_airless {
@@ -87,24 +82,38 @@ pub fn service(replay: Replay, room: Room, event: Event) -> Service {
         and given.fan_limited_minutes + given.flushed_minutes == minute - event.start
     }
 
-    supply = replay.airflow(minute).supply(room)
-    supplied += supply
+    supplied += replay.airflow(minute).supply(room)
     if replay.flushed_rooms(minute).has(room) {
       given.flushed_minutes += 1
-    } else if is_starved {
-      given.fan_limited_minutes += 1
-    } else if has_sensors and supply < fan.demand(scheduled, minimum, replay.ppm(room, minute)) {
-      given.fan_limited_minutes += 1
-    } else if has_sensors and supply == fan.demand(scheduled, minimum, fan.sensor_full.ppm) {
-      if scheduled == minimum > 0 {
-        given.minimum_limited_minutes += 1
-      } else {
-        given.share_limited_minutes += 1
-      }
+      continue
+    }
+
+    match blame(replay, room, minute, scheduled, is_short) {
+      :fan => given.fan_limited_minutes += 1
+      :share => given.share_limited_minutes += 1
+      :minimum => given.minimum_limited_minutes += 1
+      :nothing => {}
     }
   }
 
   Service { ..given, average_supply: F64(supplied) / F64(event.end - event.start) }
+}
+
+type Blame = fan | share | minimum | nothing
+
+// What held a room back in one minute. A room that the fan leaves short in the schedule is held
+// back all day, with or without sensors. Any other is only held back if its sensor wants more.
+fn blame(replay: Replay, room: Room, minute: Minute, scheduled: Int, is_short: Bool) -> Blame {
+  if is_short { return :fan }
+  if not replay.design.has_fan or not replay.design.has_sensors { return :nothing }
+
+  (supply, minimum) = (replay.airflow(minute).supply(room), replay.design.minimum(room))
+  if supply < fan.demand(scheduled, minimum, replay.ppm(room, minute)) { return :fan }
+  if supply != fan.demand(scheduled, minimum, fan.sensor_full.ppm) { return :nothing }
+
+  // The sensor has all that it could ever ask for, so the limit is whatever set the schedule.
+  is_scheduled_its_minimum = minimum > 0 and scheduled == minimum
+  if is_scheduled_its_minimum { :minimum } else { :share }
 }
 
 // What a room's windows did during an event. Their flow is averaged over the whole event.
