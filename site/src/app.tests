@@ -1,10 +1,11 @@
 import test_tabs { css, open_tab }
+import ./helpers { go_to }
 
 with test_tabs
 
 test "choosing a day changes both plans" {
   tab = open_tab("/")
-  tab.type("Time of day", "85")
+  go_to(tab, "09:55")
   expect tab.texts(css(".room-math .reading")).all(text => text != "420 ppm")
 
   // The Owls are at the museum, so nobody has used the math room.

@@ -3,6 +3,7 @@
 import random
 import test_tabs { BrowserTab, becomes_true, open_tab }
 import ./focus { Topic }
+import ./helpers { minute_at }
 import ./rules/bells { Minute }
 import ./rules/days { Day }
 import ./rules/design { Design }
@@ -105,11 +106,11 @@ test "playing and rewinding among changes leave no trace on any topic" {
       :play(:fastest),
       :redesign(:a, Design { fan_size: 2000, opens_windows: true }),
       :choose(:concert),
-      :seek(40),
+      :seek(minute_at("09:10")),
       :judge_by(Limits { stuffy: 1700, stale: 2000 }),
       :play(:fast),
       :follow(:foxes),
-      :seek(289),
+      :seek(minute_at("13:19")),
       :previous_bell,
       // This stops in a flush, with three classes on the move.
       :play(:normal),

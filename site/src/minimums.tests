@@ -1,8 +1,8 @@
 // A room's minimum, from its control to the plans. The figures are the owner's own.
 import test_tabs { BrowserTab, css, open_tab }
+import ./helpers { go_to, numbers }
 import ./rules/replay { Side }
 import ./rules/school { Room }
-import ./views/scene { numbers }
 
 with test_tabs
 
@@ -15,10 +15,6 @@ fn open_designs(day: Str) -> BrowserTab {
 
 fn set_minimum(tab: BrowserTab, side: Side, room: Room, minimum: Int) {
   tab.type("Minimum for {room.label} in {side.label}", "{minimum}")
-}
-
-fn go_to(tab: BrowserTab, hour: Int, minute: Int) {
-  tab.type("Time of day", "{(hour - 8) * 60 + minute - 30}")
 }
 
 fn schedule(tab: BrowserTab, side: Side) -> List<Int> {
@@ -56,7 +52,7 @@ test "a minimum runs from 0 to 600 L/s in steps of 10" {
 
 test "a minimum takes its air from the other rooms, until the room's share gives it more" {
   tab = open_designs("Wet lunch")
-  go_to(tab, 9, 55)
+  go_to(tab, "09:55")
   expect reading(tab, :a, :music) == 1764 and reading(tab, :a, :english) == 1539
   set_minimum(tab, :a, :music, 210)
   expect schedule(tab, :a) == [90, 90, 90, 108, 90, 210, 90, 324, 108]
@@ -85,8 +81,8 @@ test "a room with no share gets its minimum all day, and isn't flushed" {
   tab.click("Flush between lessons in Design A")
   tab.type("Share for Music in Design A", "0")
   set_minimum(tab, :a, :music, 100)
-  for (hour, minute) in [(8, 30), (12, 47), (15, 30), (9, 55)] {
-    go_to(tab, hour, minute)
+  for time in ["08:30", "12:47", "15:30", "09:55"] {
+    go_to(tab, time)
     expect vent(tab, :a, :music) == 100
   }
 
@@ -98,7 +94,7 @@ test "a room with no share gets its minimum all day, and isn't flushed" {
 
 test "sensors don't turn an empty room down below its minimum" {
   tab = open_designs("Museum trip")
-  go_to(tab, 8, 30)
+  go_to(tab, "08:30")
   before = schedule(tab, :b)
   expect [vent(tab, :b, :science), vent(tab, :b, :art), fan(tab, :b)] == [28, 24, 286]
   expect all_day(tab, :b, "fan") == "3.5 kWh"
@@ -116,15 +112,15 @@ test "a sensor asks for its percentage of the schedule that a minimum has raised
   tab = open_designs("Wet lunch")
   set_minimum(tab, :b, :music, 230)
   expect schedule(tab, :b)[Int(Room.english)] == 110
-  go_to(tab, 8, 30)
+  go_to(tab, "08:30")
   expect [vent(tab, :b, :music), vent(tab, :b, :english), fan(tab, :b)] == [230, 22, 471]
-  go_to(tab, 9, 50)
+  go_to(tab, "09:50")
   expect reading(tab, :b, :music) == 954 and vent(tab, :b, :music) == 289
 }
 
 test "empty rooms keep their minimums while the concert's sensor is cut back" {
   tab = open_designs("Concert")
-  go_to(tab, 15, 10)
+  go_to(tab, "15:10")
   expect vent(tab, :b, :hall) == 1123
   set_minimum(tab, :b, :science, 140)
   set_minimum(tab, :b, :art, 120)
@@ -137,7 +133,7 @@ test "window air doesn't count toward a minimum" {
   set_minimum(tab, :a, :music, 210)
   tab.click("Teachers open windows in Design A")
   tab.type("Windows open at, in Design A", "1000")
-  go_to(tab, 9, 30)
+  go_to(tab, "09:30")
   expect numbers(tab, ".side-a .window.room-music .flow-tag") == [150]
   expect vent(tab, :a, :music) == 210
 }
@@ -193,10 +189,10 @@ test "a room that the minimums leave no air is still flushed, and its lesson bla
   expect is_warned(tab, :a)
   expect note(tab, :a).ends_with("for English, Math, History, Library, Hall and Corridor.")
 
-  go_to(tab, 9, 57)
+  go_to(tab, "09:57")
   expect numbers(tab, ".side-a .supply") == [193, 194, 193, 832, 0, 794, 794, 0, 0]
 
-  go_to(tab, 10, 0)
+  go_to(tab, "10:00")
   tab.press_in("Explain English under Design A", "enter")
   expect tab.texts(css(".gap"))
     == ["Empty for 5 min, going from 2,892 to 2,169 ppm. Flushed for 5 min."]
@@ -205,7 +201,7 @@ test "a room that the minimums leave no air is still flushed, and its lesson bla
 }
 
 fn explain_english_in_b(tab: BrowserTab) -> Text {
-  go_to(tab, 9, 55)
+  go_to(tab, "09:55")
   tab.press_in("Explain English under Design B", "enter")
   tab.texts(css("dialog .cause p"))[0]
 }
@@ -256,7 +252,7 @@ test "with no fan, minimums that were too much for it bring no warning and no bl
 
   tab.click("No fan in Design A")
   expect tab.count(css(".danger")) == 0 and summary(tab, :a) == "No fan"
-  go_to(tab, 9, 55)
+  go_to(tab, "09:55")
   expect reading(tab, :a, :science) == 2344
   tab.press_in("Explain Science under Design A", "enter")
   expect tab.texts(css(".cause p"))

@@ -1,5 +1,6 @@
 // On a touch screen, a swipe up or down scrolls the page and changes nothing.
 import test_tabs { BrowserTab, css, open_blank_tab, wait }
+import ./helpers { minute_at }
 import ./rules/bells { clock_text }
 
 with test_tabs
@@ -146,7 +147,7 @@ test "the day plays on through a swipe from the timeline, and the timeline follo
   wait(2s)
   tab.click("Pause")
   minute = setting(tab, "Time of day")
-  expect minute > 284 and tab.texts(css("time")) == [clock_text(minute)]
+  expect minute > minute_at("13:14") and tab.texts(css("time")) == [clock_text(minute)]
 }
 
 fn setting(tab: BrowserTab, slider: Str) -> Int {

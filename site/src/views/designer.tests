@@ -1,15 +1,16 @@
 // To work these figures out again, see rules/model.tests.
 import test_tabs { BrowserTab, css, open_tab, role, wait }
+import ../helpers { go_to, numbers }
 import ../rules/agreement { tight_design }
 import ../rules/model { Model }
-import ./scene { Scene, numbers, open_scene, set_design, unusual }
+import ./scene { Scene, open_scene, set_design, unusual }
 
 with test_tabs
 
 fn open_at_end_of_day() -> BrowserTab {
   tab = open_tab("/")
   tab.click("Change the designs")
-  tab.type("Time of day", "420")
+  go_to(tab, "15:30")
   tab
 }
 
@@ -57,7 +58,7 @@ test "each switch has its own effect, and switching it back undoes that" {
 
 test "a sensor can give a fresh room more than its schedule, and pays no heed to the thresholds" {
   tab = open_at_end_of_day()
-  tab.type("Time of day", "49")
+  go_to(tab, "09:19")
   for (stuffy, stale, word) in [("1000", "1500", "fresh"), ("600", "900", "stale")] {
     tab.type("Stuffy threshold", stuffy)
     tab.type("Stale threshold", stale)
@@ -71,7 +72,7 @@ test "a sensor can give a fresh room more than its schedule, and pays no heed to
 test "a flush shows on the plan, and among the events behind a reading" {
   tab = open_at_end_of_day()
   tab.click("Flush between lessons in Design B")
-  tab.type("Time of day", "87")
+  go_to(tab, "09:57")
   expect tab.texts(css(".flushing dd")) == ["2,400 L/s"]
   tab.click("Next bell")
   expect tab.count(css(".flushing")) == 0
@@ -82,20 +83,19 @@ test "a flush shows on the plan, and among the events behind a reading" {
 test "a class that's doing sport stops a flush, but one that's eating doesn't" {
   tab = open_at_end_of_day()
   tab.click("Flush between lessons in Design A")
-  tab.type("Time of day", "227")
+  go_to(tab, "12:17")
   expect tab.has_text(css(".news"), "1 class doing sport in the hall")
   expect tab.count(css(".flushing")) == 0 and numbers(tab, ".side-a .supply.room-hall") == [360]
 
-  // These are 12:17, 09:57 and 15:17, and then 12:17 and 13:17.
-  for (day, minute, flow) in [
-    ("Wet lunch", 227, 1200),
-    ("Wet lunch", 87, 2000),
-    ("Wet lunch", 407, 2000),
-    ("Concert", 227, 1200),
-    ("Concert", 287, 2000),
+  for (day, time, flow) in [
+    ("Wet lunch", "12:17", 1200),
+    ("Wet lunch", "09:57", 2000),
+    ("Wet lunch", "15:17", 2000),
+    ("Concert", "12:17", 1200),
+    ("Concert", "13:17", 2000),
   ] {
     tab.click(day)
-    tab.type("Time of day", "{minute}")
+    go_to(tab, time)
     expect numbers(tab, ".side-a .totals div:last-child dd") == [flow]
   }
 
@@ -105,7 +105,7 @@ test "a class that's doing sport stops a flush, but one that's eating doesn't" {
 test "a change that's made in mid-play applies to the whole day" {
   tab = open_at_end_of_day()
   tab.set_frame_rate(4)
-  tab.type("Time of day", "414")
+  go_to(tab, "15:24")
   tab.click("Play")
   wait(1s)
   tab.type("Fan size in Design A", "3000")
@@ -126,7 +126,7 @@ test "no flush is reported for a room that's shut off" {
   tab.click("Fine day")
   tab.click("Flush between lessons in Design A")
   tab.type("Share for Hall in Design A", share)
-  tab.type("Time of day", "258")
+  go_to(tab, "12:48")
   expect tab.is_visible("Flushing now") == is_flushed
   tab.press_in("Explain Hall under Design A", "enter")
   expect tab.has_text(css("dialog"), "Flushed for") == is_flushed
@@ -153,7 +153,7 @@ test "nothing credits or blames the settings of a fan that isn't there" {
   for side in Side.all { tab.click("No fan in {side.label}") }
 
   // This would be in a flush.
-  tab.type("Time of day", "88")
+  go_to(tab, "09:58")
   expect tab.texts(css(".plan .design-title p")) == ["No fan", "No fan"]
   expect tab.is_visible("There’s no fan. Its settings are kept for when it returns.")
   for part in [".totals", ".supply", ".reading", ".damper", ".amount"] {

@@ -1,11 +1,12 @@
 import test_tabs { BrowserTab, css, open_tab, wait }
-import ./scene { heights, numbers, open_scene, unusual }
+import ../helpers { go_to, height_at, heights, minute_at, numbers }
+import ./scene { open_scene, unusual }
 
 with test_tabs
 
 test "selecting a room lists the events behind its reading, latest first" {
   tab = open_tab("/")
-  tab.type("Time of day", "145")
+  go_to(tab, "10:55")
   tab.click("Explain English under Design A")
   expect tab.texts(css("dialog h2")) == ["English at 10:55"]
   expect tab.texts(css(".cause b")) == ["Lesson: Frogs", "Lesson: Foxes", "Already in outdoor air"]
@@ -13,13 +14,13 @@ test "selecting a room lists the events behind its reading, latest first" {
   expect tab.texts(css("dialog .side-a .pill")) == ["1,509 ppm"]
   expect tab.texts(css(".gap")) == ["Empty for 5 min, going from 1,539 to 1,345 ppm."]
   expect tab.is_visible("From 10:00: 27 people for 55 min, with 3.7 L/s of fresh air each.")
-  expect (tab.attribute(css("path.layer-0"), "d") else "").contains(" 145,1509 ")
-  expect (tab.attribute(css("path.layer-1"), "d") else "").contains(" 145,534 ")
+  expect height_at(tab, "path.layer-0", "10:55") == 1509
+  expect height_at(tab, "path.layer-1", "10:55") == 534
 }
 
 test "the same moment can be seen under the other design" {
   tab = open_tab("/")
-  tab.type("Time of day", "85")
+  go_to(tab, "09:55")
   tab.press_in("Explain English under Design B", "enter")
   expect tab.texts(css(".cause .part")) == ["+670", "420"]
   tab.click(css("dialog .side-a"))
@@ -33,7 +34,7 @@ test "the rain and the parents are named" {
 
   tab.click("Close")
   tab.click("Concert")
-  tab.type("Time of day", "360")
+  go_to(tab, "14:30")
   tab.click("Explain Hall under Design A")
   expect tab.texts(css(".cause b"))[..3] == [
     "Singing: the whole school and 120 parents",
@@ -45,7 +46,7 @@ test "the rain and the parents are named" {
 test "the concert's parents don't leave by the corridor" {
   tab = open_tab("/")
   tab.click("Concert")
-  tab.type("Time of day", "410")
+  go_to(tab, "15:20")
   tab.press_in("Explain Corridor under Design A", "enter")
   expect tab.texts(css("dialog .side-a .pill")) == ["1,087 ppm"]
   expect tab.texts(css(".cause b"))[0] == "Walking: the whole school"
@@ -76,11 +77,11 @@ test "an explanation says what held the sensors back" {
   tab.click("Concert")
   tab.click("Change the designs")
   tab.type("Fan size in Design B", "1000")
-  for (minute, room, reason) in [
-    ("145", "English", "The fan’s quiet limit held the room back for 55 min."),
-    ("405", "Hall", "The room had all that its share allows for 55 min."),
+  for (time, room, reason) in [
+    ("10:55", "English", "The fan’s quiet limit held the room back for 55 min."),
+    ("15:15", "Hall", "The room had all that its share allows for 55 min."),
   ] {
-    tab.type("Time of day", minute)
+    go_to(tab, time)
     tab.press_in("Explain {room} under Design B", "enter")
     expect tab.texts(css(".cause p"))[0].ends_with(reason)
     tab.click("Close")
@@ -90,31 +91,32 @@ test "an explanation says what held the sensors back" {
 test "an explanation follows the chosen day, design and thresholds" {
   set_time_limit(120s)
   scene = unusual(:exams)
-  (a, b) = (scene.model(:a), scene.model(:b))
+  (a, b, now) = (scene.model(:a), scene.model(:b), scene.minute)
   tab = open_scene(scene, :assumptions)
   tab.press_in("Explain Math under Design B", "enter")
-  expect numbers(tab, "dialog .pill") == [a.ppm(:math, 372), b.ppm(:math, 372)]
-  expect numbers(tab, ".cause .part").sum() == b.ppm(:math, 372)
+  expect numbers(tab, "dialog .pill") == [a.ppm(:math, now), b.ppm(:math, now)]
+  expect numbers(tab, ".cause .part").sum() == b.ppm(:math, now)
 
-  // The Frogs came in at 14:20, and the layer under theirs is what was there before.
-  before = List.filled_by(421, minute => b.ppm_if_emptied(:math, 350, minute))
-  expect numbers(tab, ".cause .part")[0] == b.ppm(:math, 372) - before[372]
+  // The layer under the Frogs' is what was there before they came in.
+  (emptied, came_in) = (minute_at("14:15"), minute_at("14:20"))
+  before = List.filled_by(421, minute => b.ppm_if_emptied(:math, came_in, minute))
+  expect numbers(tab, ".cause .part")[0] == b.ppm(:math, now) - before[now]
   expect heights(tab, "dialog .curve") == b.readings(:math)
   expect heights(tab, "path.layer-1") == before
   expect tab.texts(css(".gap"))[0]
-    == "Empty for 5 min, going from {b.ppm(:math, 345).with_commas()} to "
-      + "{b.ppm(:math, 350).with_commas()} ppm. Flushed for 5 min."
+    == "Empty for 5 min, going from {b.ppm(:math, emptied).with_commas()} to "
+      + "{b.ppm(:math, came_in).with_commas()} ppm. Flushed for 5 min."
 
-  each_person = F64(b.supplies[350..372].sum(rooms => rooms[1])) / 22.0 / 27.0
+  each_person = F64(b.supplies[came_in..now].sum(rooms => rooms[1])) / 22.0 / 27.0
   expect tab.texts(css(".cause p"))[0]
     .starts_with("From 14:20: 27 people for 22 min, with {each_person.to_fixed(1)} L/s")
 
   // This reading would only be stuffy by the default thresholds.
-  expect 1250 <= a.ppm(:math, 372) < 1500 and tab.count(css("dialog .side-a .pill.stale")) == 1
+  expect 1250 <= a.ppm(:math, now) < 1500 and tab.count(css("dialog .side-a .pill.stale")) == 1
 }
 
-fn latest_event(tab: BrowserTab, room: Str, minute: Int) -> Text {
-  tab.type("Time of day", "{minute}")
+fn latest_event(tab: BrowserTab, room: Str, time: Str) -> Text {
+  go_to(tab, time)
   tab.press_in("Explain {room} under Design A", "enter")
   words = tab.texts(css(".cause p"))[0]
   tab.click("Close")
@@ -125,16 +127,17 @@ test "an event says how long its windows were open, and counts their air" {
   tab = open_tab("/")
   tab.click("Change the designs")
   tab.click("Teachers open windows in Design A")
-  expect latest_event(tab, "English", 85)
+  expect latest_event(tab, "English", "09:55")
     == "From 09:00: 31 people for 55 min, with 5.9 L/s of fresh air each. "
       + "The windows were wide open for 30 min."
 
   // They open at 09:25, which is too late to have changed that reading.
-  expect latest_event(tab, "English", 55)
+  expect latest_event(tab, "English", "09:25")
     .ends_with("3.2 L/s of fresh air each. The windows stayed shut.")
-  expect latest_event(tab, "English", 225).ends_with("wide open for 16 min and ajar for 15 min.")
-  expect latest_event(tab, "English", 300).ends_with("The windows were ajar for 10 min.")
-  expect latest_event(tab, "Corridor", 90).ends_with("of fresh air each.")
+  expect latest_event(tab, "English", "12:15")
+    .ends_with("wide open for 16 min and ajar for 15 min.")
+  expect latest_event(tab, "English", "13:30").ends_with("The windows were ajar for 10 min.")
+  expect latest_event(tab, "Corridor", "10:00").ends_with("of fresh air each.")
 }
 
 test "a lock or an exam is blamed, but only if teachers open windows" {
@@ -143,12 +146,12 @@ test "a lock or an exam is blamed, but only if teachers open windows" {
   tab.click("Change the designs")
   tab.click("Lock Music windows in Design A")
   for room in ["Music", "Hall"] {
-    expect latest_event(tab, room, 85).ends_with("of fresh air each.")
+    expect latest_event(tab, room, "09:55").ends_with("of fresh air each.")
   }
 
   tab.click("Teachers open windows in Design A")
-  expect latest_event(tab, "Music", 85).ends_with("each. A lock kept the windows shut.")
-  expect latest_event(tab, "Hall", 145).ends_with("each. The exam kept the windows shut.")
+  expect latest_event(tab, "Music", "09:55").ends_with("each. A lock kept the windows shut.")
+  expect latest_event(tab, "Hall", "10:55").ends_with("each. The exam kept the windows shut.")
 }
 
 test "a share isn't blamed for what a minimum or a small fan did" {
@@ -158,13 +161,13 @@ test "a share isn't blamed for what a minimum or a small fan did" {
   tab.click("CO₂ sensors in Design A")
   tab.type("Share for Hall in Design A", "0")
   tab.type("Minimum for Hall in Design A", "200")
-  expect latest_event(tab, "Hall", 405)
+  expect latest_event(tab, "Hall", "15:15")
     .ends_with("each. Its sensor was at its limit, 260% of the room’s minimum, for 55 min.")
 
   tab.type("Fan size in Design A", "1000")
   tab.type("Minimum for Art in Design A", "600")
-  for (room, minute) in [("Hall", 405), ("English", 85)] {
-    expect latest_event(tab, room, minute)
+  for (room, time) in [("Hall", "15:15"), ("English", "09:55")] {
+    expect latest_event(tab, room, time)
       .ends_with("each. The fan’s quiet limit held the room back for 55 min.")
   }
 }

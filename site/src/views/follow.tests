@@ -1,21 +1,22 @@
 // To work these figures out again, see rules/model.tests.
 import test_tabs { BrowserTab, css, open_tab }
+import ../helpers { go_to, height_at, heights }
 import ../rules/days { Day }
 import ../rules/model
 import ./movement { is_in }
 import ./plan { mascot_at }
-import ./scene { Scene, heights, open_scene, unusual, with_windows }
+import ./scene { Scene, open_scene, unusual, with_windows }
 
 with test_tabs
 
 test "a class's stale minutes add up as the day goes on, and come off again on rewinding" {
   tab = open_tab("/")
-  for (minute, stale, said) in [
-    ("225", "20 min", "in stale air by 12:15, 14 of them inherited"),
-    ("420", "132 min", "in stale air by 15:30, 89 of them inherited"),
-    ("145", "0 min", "in stale air by 10:55"),
+  for (time, stale, said) in [
+    ("12:15", "20 min", "in stale air by 12:15, 14 of them inherited"),
+    ("15:30", "132 min", "in stale air by 15:30, 89 of them inherited"),
+    ("10:55", "0 min", "in stale air by 10:55"),
   ] {
-    tab.type("Time of day", minute)
+    go_to(tab, time)
     expect tab.texts(css(".count strong")) == [stale, "0 min"]
     expect tab.texts(css(".side-a .count p"))[0] == said
   }
@@ -44,13 +45,13 @@ test "the timetable shows what each lesson walked into, and what it inherited" {
 test "the chart draws the chosen class's air, and the part that it inherited" {
   tab = open_tab("/")
   tab.click("Foxes")
-  expect (tab.attribute(css(".side-a .curve"), "d") else "").contains(" 85,1539 ")
-  expect (tab.attribute(css(".side-b .curve"), "d") else "").contains(" 85,1090 ")
+  expect height_at(tab, ".side-a .curve", "09:55") == 1539
+  expect height_at(tab, ".side-b .curve", "09:55") == 1090
   expect tab.count(css(".class-foxes .spotlight")) == 2 == tab.count(css(".spotlight"))
 
   // The Frogs follow the Foxes into English, and 114 ppm of the Foxes' breath outlasts the lesson.
   tab.click("Frogs")
-  expect (tab.attribute(css(".side-a .inherited"), "d") else "").contains(" 145,534 ")
+  expect height_at(tab, ".side-a .inherited", "10:55") == 534
   expect tab.has_text(css(".side-a .whole-day"), "day: 22 min stale (22 inherited),")
 }
 
@@ -87,7 +88,7 @@ test "the chart's bands and the timetable follow the thresholds" {
   tab.type("Stale threshold", "1200")
   expect tab.attribute(css(".side-a .threshold"), "d") == "M 0,1200 H 420"
   for (band, height) in [("fresh", 1000), ("stuffy", 1200), ("stale", 2009)] {
-    expect (tab.attribute(css(".side-a .band.{band}"), "d") else "").contains(" 405,{height} ")
+    expect height_at(tab, ".side-a .band.{band}", "15:15") == height
   }
 
   expect tab.texts(css(".timetable td:nth-child(7)")).last() == "40 min, 11 inherited"

@@ -1,20 +1,21 @@
 import test_tabs { BrowserTab, css, open_tab, wait }
+import ../helpers { attribute, go_to, minute_at, numbers }
 import ../rules/days { Day }
 import ../rules/design { Design }
 import ../rules/model
 import ../rules/school { Class }
 import ./commentary { commentary }
 import ./movement { is_in }
-import ./scene { Scene, attribute, numbers, open_scene, unusual, with_windows }
+import ./scene { Scene, open_scene, unusual, with_windows }
 
 with test_tabs
 
 test "a room shows its own reading, face and color under each design" {
   tab = open_tab("/")
-  tab.type("Time of day", "0")
+  go_to(tab, "08:30")
   expect tab.count(css(".face.fresh")) == 18
 
-  tab.type("Time of day", "85")
+  go_to(tab, "09:55")
   expect tab.texts(css(".room-english .reading")) == ["1,539 ppm", "1,090 ppm"]
   expect tab.count(css(".side-a .room-english .face.stale")) == 1
   expect tab.count(css(".side-b .room-english .face.stuffy")) == 1
@@ -24,7 +25,7 @@ test "a room shows its own reading, face and color under each design" {
 
 test "each vent shows what its room is getting" {
   tab = open_tab("/")
-  tab.type("Time of day", "0")
+  go_to(tab, "08:30")
   expect tab.texts(css(".side-a .supply"))
     == [100, 100, 100, 120, 100, 100, 100, 360, 120].map(flow => "{flow} L/s")
 
@@ -35,8 +36,8 @@ test "each vent shows what its room is getting" {
 
 test "both plans draw every child once, in the same spot" {
   tab = open_tab("/")
-  for minute in ["10", "87", "240"] {
-    tab.type("Time of day", minute)
+  for time in ["08:40", "09:57", "12:30"] {
+    go_to(tab, time)
     for (class, children) in [("foxes", 30), ("frogs", 26), ("rabbits", 29)] {
       dots = tab.attribute(css(".side-a .class-{class} .bodies"), "d") else ""
       expect dots.bytes.count(byte => byte == 'M') == children
@@ -47,9 +48,9 @@ test "both plans draw every child once, in the same spot" {
 
 test "it rains on both plans from noon, on the wet day alone" {
   tab = open_tab("/")
-  tab.type("Time of day", "209")
+  go_to(tab, "11:59")
   expect tab.count(css(".rain")) == 0
-  tab.type("Time of day", "210")
+  go_to(tab, "12:00")
   expect tab.count(css(".rain")) == 2
   tab.click("Fine day")
   expect tab.count(css(".rain")) == 0
@@ -81,7 +82,7 @@ test "the plans zoom together, and a room can still be selected" {
 test "the parents are drawn while the concert lasts" {
   tab = open_tab("/")
   tab.click("Concert")
-  tab.type("Time of day", "360")
+  go_to(tab, "14:30")
   dots = tab.attribute(css(".side-a .visitors .bodies"), "d") else ""
   expect dots.bytes.count(byte => byte == 'M') == 120
 }
@@ -192,9 +193,9 @@ test "on every day, the plans show the model's air, vents, windows, totals and p
   tab = open_scene(scene, :assumptions)
 
   // These go back and forth among lessons, flushes, break, lunch and both ends of the day.
-  for minute in [372, 60, 87, 420, 155, 240, 257, 0] {
-    tab.type("Time of day", "{minute}")
-    expect_plans(tab, Scene { ..scene, minute })
+  for time in ["14:42", "09:30", "09:57", "15:30", "11:05", "12:30", "12:47", "08:30"] {
+    go_to(tab, time)
+    expect_plans(tab, Scene { ..scene, minute: minute_at(time) })
   }
 }
 
@@ -202,14 +203,14 @@ test "children walk on between one minute and the next, each with one head" {
   tab = open_tab("/")
   tab.set_frame_rate(4)
   tab.type("Speed", "slow")
-  tab.type("Time of day", "87")
+  go_to(tab, "09:57")
   before = dots_at(tab, ".side-a .class-owls .bodies")
   tab.click("Play")
   wait(600ms)
   tab.click("Pause")
 
   bodies = dots_at(tab, ".side-a .class-owls .bodies")
-  expect tab.value("Time of day") == "87" and bodies != before
+  expect tab.value("Time of day") == "{minute_at("09:57")}" and bodies != before
   heads = [0, 1, 2].flat_map(tone => dots_at(tab, ".side-a .class-owls .tone-{tone}"))
   expect heads.size == 28 and bodies.all(body => heads.has(body))
 }
@@ -219,7 +220,7 @@ test "in a changeover, the writing is above the children, and is clear on a phon
 
   // This is in a flush, when the vents' figures are long.
   design = Design { fan_size: 5000, has_flush: true }.with_share(:music, 60)
-  tab = open_scene(Scene { designs: [design, design], minute: 87 }, :assumptions)
+  tab = open_scene(Scene { designs: [design, design], minute: minute_at("09:57") }, :assumptions)
   expect tab.count(css(".plan :is(.sign, .supply, .window) ~ :is(.flock, .visitors)")) == 0
   expect tab.count(css(".side-a .flock ~ :is(.sign.room-corridor, .supply) .plate")) == 10
   for width in [1280, 801, 360] {

@@ -1,6 +1,7 @@
 import test_tabs { BrowserTab, css, open_tab }
+import ../helpers { attribute, height_at, heights }
 import ../rules/model
-import ./scene { Scene, attribute, heights, open_scene, unusual }
+import ./scene { Scene, open_scene, unusual }
 
 with test_tabs
 
@@ -8,7 +9,7 @@ test "a room has a peak for each time it's used, and selecting one goes to that 
   tab = open_tab("/")
   tab.click("Find the peaks")
   expect tab.count(css(".side-a .room-english .peak")) == 6
-  expect (tab.attribute(css(".side-b .room-english .curve"), "d") else "").contains(" 85,1090 ")
+  expect height_at(tab, ".side-b .room-english .curve", "09:55") == 1090
   tab.click("Fine day")
   expect tab.count(css(".side-a .room-english .peak")) == 5
   expect tab.texts(css(".side-a .room-music .peak span")) == ["2,008"]

@@ -2,6 +2,7 @@
 // and then compares what's shown with what the plain model says of that scene.
 import test_tabs { BrowserTab, css, open_tab }
 import ../focus { Topic }
+import ../helpers { minute_at }
 import ../rules/bells { Minute }
 import ../rules/days { Day }
 import ../rules/design { Design }
@@ -16,7 +17,7 @@ pub data Scene {
   designs: [Design; 2] = [Design { fan_size: 2000 }, Design { fan_size: 2400, has_sensors: true }],
   limits: Limits = Limits {},
   followed: Class = :whales,
-  minute: Minute = 284,
+  minute: Minute = minute_at("13:14"),
 }
 
 pub fn Scene.model(self, side: Side) -> Model { Model(@day, @designs[Int(side)]) }
@@ -42,7 +43,7 @@ pub fn unusual(day: Day) -> Scene {
     ],
     limits: Limits { stuffy: 800, stale: 1250 },
     followed: :frogs,
-    minute: 372,
+    minute: minute_at("14:42"),
   }
 }
 
@@ -100,26 +101,4 @@ fn pick(tab: BrowserTab, list: Str, number: Int) {
 
 fn set_switch(tab: BrowserTab, switch: Str, is_on: Bool) {
   if tab.is_checked(switch) != is_on { tab.click(switch) }
-}
-
-pub fn attribute(tab: BrowserTab, selector: Str, name: Str) -> Text {
-  tab.attribute(css(selector), name) else panic("{selector} has no {name}")
-}
-
-// The number that each element's text starts with, as in "1,200 L/s".
-pub fn numbers(tab: BrowserTab, selector: Str) -> List<Int> {
-  tab.texts(css(selector))
-    .map(text => text.cut(' ').0.replace(",", "").to_int() else panic("no number in {text}"))
-}
-
-// The heights along a chart's path, whose points are written as "85,1539".
-pub fn heights(tab: BrowserTab, selector: Str) -> List<Int> {
-  var found = List<Int>()
-  for word in attribute(tab, selector, "d").words() {
-    (minute, some(ppm)) = word.cut(',') else continue
-    expect minute.to_int() == found.size
-    found.push(ppm.to_int() else panic("no height in {word}"))
-  }
-
-  found
 }

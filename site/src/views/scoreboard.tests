@@ -1,5 +1,6 @@
 // To work these figures out again, see rules/model.tests.
 import test_tabs { BrowserTab, css, open_tab }
+import ../helpers { go_to }
 import ../rules/days { Day }
 import ../rules/design { Design }
 import ../rules/model
@@ -10,7 +11,7 @@ with test_tabs
 test "the scoreboard covers the whole day, wherever the playhead is" {
   tab = open_tab("/")
   tab.click("Change the designs")
-  tab.type("Time of day", "0")
+  go_to(tab, "08:30")
   expect tab.texts(css(".amount")) == [
     "84 min", "0 min", "0 min", "0 min", "8.7 kWh", "9.0 kWh", "121.0 kWh", "129.8 kWh", "0.0 kWh",
     "0.0 kWh",
@@ -142,10 +143,10 @@ test "the running totals end at the whole day's results, and at that day's row a
   }.with_lock(:music, true).with_minimum(:hall, 500)
 
   tab = open_scene(Scene { day: :trip, designs: [design, Scene {}.designs[1]] }, :days)
-  tab.type("Time of day", "210")
+  go_to(tab, "12:00")
   expect tab.texts(css(".side-a .totals dd"))[..4]
     == ["10 min a child", "20 min a child", "6.3 kWh", "14.8 kWh"]
-  tab.type("Time of day", "420")
+  go_to(tab, "15:30")
   expect tab.texts(css(".side-a .totals dd"))[..4]
     == ["22 min a child", "44 min a child", "13.1 kWh", "30.3 kWh"]
 

@@ -1,4 +1,5 @@
 import test_tabs { css, open_tab, wait }
+import ../helpers { go_to }
 
 with test_tabs
 
@@ -20,7 +21,7 @@ test "the day plays at the chosen speed, and holds still while it's paused" {
 
 test "the day stops at its end, and Play then starts it again" {
   tab = open_tab("/")
-  tab.type("Time of day", "418")
+  go_to(tab, "15:28")
   tab.click("Play")
   wait(2s)
   expect tab.texts(css("time")) == ["15:30"]
@@ -33,14 +34,14 @@ test "the day stops at its end, and Play then starts it again" {
 test "dragging the timeline pauses the day where it's dropped" {
   tab = open_tab("/")
   tab.click("Play")
-  tab.type("Time of day", "100")
+  go_to(tab, "10:10")
   wait(2s)
   expect tab.texts(css("time")) == ["10:10"] and tab.is_visible("Play")
 }
 
 test "the skip buttons go from bell to bell, and the commentary follows" {
   tab = open_tab("/")
-  tab.type("Time of day", "60")
+  go_to(tab, "09:30")
   tab.click("Next bell")
   expect tab.texts(css("time")) == ["09:55"]
   expect tab.texts(css(".news.ringing")) == ["The bell rings: 6 classes in the corridor"]

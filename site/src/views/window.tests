@@ -1,6 +1,6 @@
 import test_tabs { BrowserTab, css, open_tab }
+import ../helpers { attribute, go_to }
 import ./plan { expect_clear_writing }
-import ./scene { attribute }
 
 with test_tabs
 
@@ -11,23 +11,23 @@ fn open_with_windows() -> BrowserTab {
   tab
 }
 
-fn english_at(tab: BrowserTab, minute: Int) -> Text {
-  tab.type("Time of day", "{minute}")
+fn english_at(tab: BrowserTab, time: Str) -> Text {
+  go_to(tab, time)
   attribute(tab, ".side-a .window.room-english", "aria-label").replace("English windows: ", "")
 }
 
 test "a window shows its own air, which is no part of the vent's or the fan's" {
   tab = open_with_windows()
-  expect english_at(tab, 54) == "shut"
-  expect english_at(tab, 55) == "wide open, 150 liters a second"
+  expect english_at(tab, "09:24") == "shut"
+  expect english_at(tab, "09:25") == "wide open, 150 liters a second"
   expect tab.texts(css(".side-a :is(.supply, .window).room-english")) == ["100 L/s", "150 L/s"]
   expect tab.texts(css(".side-a .room-english .reading")) == ["1,203 ppm"]
   expect tab.texts(css(".side-a .totals dd")).last() == "1,200 L/s"
-  expect english_at(tab, 85) == "shut"
-  expect english_at(tab, 210) == "ajar, 50 liters a second"
+  expect english_at(tab, "09:55") == "shut"
+  expect english_at(tab, "12:00") == "ajar, 50 liters a second"
 
   tab.click("Lock English windows in Design A")
-  expect english_at(tab, 55) == "locked"
+  expect english_at(tab, "09:25") == "locked"
 }
 
 test "the thresholds never move a window, and a fine day has no draft" {
@@ -38,8 +38,10 @@ test "the thresholds never move a window, and a fine day has no draft" {
     ("Stuffy", "600"), ("Stale", "900"), ("Stale", "2500"), ("Stuffy", "2000"),
   ] {
     tab.type("{threshold} threshold", ppm)
-    for (minute, is_shut) in [(326, true), (327, false), (339, false), (340, true), (420, true)] {
-      expect (english_at(tab, minute) == "shut") == is_shut
+    for (time, is_shut) in [
+      ("13:56", true), ("13:57", false), ("14:09", false), ("14:10", true), ("15:30", true),
+    ] {
+      expect (english_at(tab, time) == "shut") == is_shut
     }
 
     expect tab.texts(css(".side-a .totals dd"))[1] == "0 min a child"
@@ -52,8 +54,8 @@ test "the windows' figures are clear in every room, on a phone too" {
   tab.type("Windows open at, in Design A", "800")
   for width in [1280, 801, 360] {
     tab.resize(width, 800)
-    for minute in ["80", "220", "340"] {
-      tab.type("Time of day", minute)
+    for time in ["09:50", "12:10", "14:10"] {
+      go_to(tab, time)
       expect tab.count(css(".side-a .window .flow-tag")) == 6
       expect_clear_writing(tab)
     }
