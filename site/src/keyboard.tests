@@ -1,12 +1,12 @@
 // Someone with only a keyboard can find out all that someone with a mouse can.
 import test_tabs { BrowserTab, css, open_tab, role, wait }
 import ./focus { Topic }
+import ./helpers { open_designs }
 
 with test_tabs
 
 test "a switch shows its hint when it's reached by Tab" {
-  tab = open_tab("/")
-  tab.click("Change the designs")
+  tab = open_designs()
   tab.press_in("CO₂ sensors in Design A", "tab")
   wait(1s)
   expect tab.texts(role(:tooltip))

@@ -1,15 +1,8 @@
 import test_tabs { BrowserTab, css, open_blank_tab, open_tab }
+import ./helpers { open_designs, set_minimum, summaries, summary }
 import ./rules/school { Room }
 
 with test_tabs
-
-fn open_designs() -> BrowserTab {
-  tab = open_tab("/")
-  tab.click("Change the designs")
-  tab
-}
-
-fn descriptions(tab: BrowserTab) -> List<Text> { tab.texts(css(".plan .design-title p")) }
 
 test "the designs and the thresholds outlast a reload" {
   tab = open_designs()
@@ -17,7 +10,7 @@ test "the designs and the thresholds outlast a reload" {
   tab.type("Fan size in Design B", "3100")
   tab.type("Stale threshold", "1750")
   tab.reload()
-  expect descriptions(tab) == ["2,000 L/s fan · steady flow · flush", "3,100 L/s fan · CO₂ sensors"]
+  expect summaries(tab) == ["2,000 L/s fan · steady flow · flush", "3,100 L/s fan · CO₂ sensors"]
   expect tab.value("Stale threshold") == "1750"
 }
 
@@ -25,23 +18,23 @@ test "copying a design can be undone, and a design can be reset" {
   tab = open_designs()
   tab.click("Heat recovery in Design B")
   tab.click("Copy from A")
-  expect descriptions(tab) == ["2,000 L/s fan · steady flow", "2,000 L/s fan · steady flow"]
+  expect summaries(tab) == ["2,000 L/s fan · steady flow", "2,000 L/s fan · steady flow"]
   expect tab.is_disabled("Copy from A")
 
   tab.click("Undo")
-  expect descriptions(tab)[1] == "2,400 L/s fan · CO₂ sensors · heat recovery"
+  expect summary(tab, :b) == "2,400 L/s fan · CO₂ sensors · heat recovery"
   tab.click("Reset Design B")
-  expect descriptions(tab)[1] == "2,400 L/s fan · CO₂ sensors"
+  expect summary(tab, :b) == "2,400 L/s fan · CO₂ sensors"
 }
 
 test "Undo goes back only one Copy or Reset of a design" {
   tab = open_designs()
-  tab.type("Minimum for Art in Design A", "150")
+  set_minimum(tab, :a, :art, 150)
   tab.click("Copy from B")
   tab.click("Reset Design A")
   expect tab.count("Undo") == 1
   tab.click("Undo")
-  expect descriptions(tab)[0] == "2,400 L/s fan · CO₂ sensors"
+  expect summary(tab, :a) == "2,400 L/s fan · CO₂ sensors"
   expect tab.value("Minimum for Art in Design A") == "0" and tab.count("Undo") == 0
 }
 
@@ -61,7 +54,7 @@ test "two tabs keep each other's changes" {
   first.type("Fan size in Design A", "1500")
   for tab in [first, second] {
     expect tab.texts(css(".legend li")) == ["Fresh", "Stuffy from 800", "Stale from 1,750"]
-    expect descriptions(tab)[0] == "1,500 L/s fan · steady flow · heat recovery"
+    expect summary(tab, :a) == "1,500 L/s fan · steady flow · heat recovery"
   }
 }
 
@@ -74,7 +67,7 @@ test "a saved fan that's out of range isn't loaded" {
     `{"designs":[{"fan_size":?},{"fan_size":3000}],"limits":{}}`.replace("?", size),
   )
   tab.visit("/")
-  expect descriptions(tab)[0] == "{shown} L/s fan · steady flow"
+  expect summary(tab, :a) == "{shown} L/s fan · steady flow"
 }
 
 test "a save with a minimum that no control can give is set aside, whole and without a word" {
@@ -83,18 +76,18 @@ test "a save with a minimum that no control can give is set aside, whole and wit
   tab = open_blank_tab()
   tab.store(:local, "study", saved.replace("?", "5"))
   tab.visit("/")
-  expect descriptions(tab) == ["2,000 L/s fan · steady flow", "2,400 L/s fan · CO₂ sensors"]
+  expect summaries(tab) == ["2,000 L/s fan · steady flow", "2,400 L/s fan · CO₂ sensors"]
   expect tab.value("Stuffy threshold") == "1000" and tab.value("Stale threshold") == "1500"
   expect tab.screen() == open_tab("/", browser: "unused").screen()
 
   // Nothing else is wrong with it.
   tab.store(:local, "study", saved.replace("?", "10"))
   tab.reload()
-  expect descriptions(tab)[0] == "3,100 L/s fan · steady flow · 1 room has a minimum"
+  expect summary(tab, :a) == "3,100 L/s fan · steady flow · 1 room has a minimum"
 }
 
 fn expect_aired(tab: BrowserTab, side: Side) {
-  expect descriptions(tab)[Int(side)]
+  expect summary(tab, side)
     == "3,100 L/s fan · steady flow · flush · windows open at 1,000 ppm · 1 room locked"
   expect tab.is_checked("Lock Art windows in {side.label}")
 }
@@ -108,7 +101,7 @@ test "a design from before windows loads, and its windows are saved, copied, res
   tab.store(:local, "study", saved.replace("?", shares))
   tab.visit("/")
   tab.click("Change the designs")
-  expect descriptions(tab)[0] == "3,100 L/s fan · steady flow · flush"
+  expect summary(tab, :a) == "3,100 L/s fan · steady flow · flush"
   expect tab.value("Stale threshold") == "1400"
   expect tab.value("Windows open at, in Design A") == "1200"
   expect not tab.is_checked("Teachers open windows in Design A")
@@ -146,7 +139,7 @@ test "a design from before minimums loads, and a minimum is saved, copied, reset
   expect_aired(tab, :a)
   expect minimums(tab, :a) == unset
 
-  tab.type("Minimum for Science in Design A", "150")
+  set_minimum(tab, :a, :science, 150)
   tab.reload()
   tab.click("Change the designs")
   expect minimums(tab, :a) == given and minimums(tab, :b) == unset
@@ -166,13 +159,13 @@ test "resetting both designs leaves a way back to each" {
   tab = open_designs()
   tab.type("Fan size in Design A", "3100")
   tab.type("Fan size in Design B", "3300")
-  made = descriptions(tab)
+  made = summaries(tab)
   tab.click("Reset Design A")
   tab.click("Reset Design B")
   expect tab.count("Undo") == 2
   undo_oldest(tab)
   undo_oldest(tab)
-  expect descriptions(tab) == made
+  expect summaries(tab) == made
 }
 
 type Interruption = resize_it | copy_over_it | resize_other | copy_over_other | move_threshold
@@ -182,11 +175,11 @@ test "Undo lasts until its own design changes, and brings back that design alone
   tabs = [open_designs(), open_designs()]
   tabs[0].type("Fan size in Design A", "3100")
   tabs[0].type("Fan size in Design B", "3300")
-  made = descriptions(tabs[0])
+  made = summaries(tabs[0])
   (side, actor) = each((Side.a, 0), (Side.b, 1))
   tabs[0].click("Reset {side.label}")
 
-  was_reset = descriptions(tabs[0])
+  was_reset = summaries(tabs[0])
   match each(Interruption.all) {
     :resize_it => tabs[actor].type("Fan size in {side.label}", "4000")
     :copy_over_it => tabs[actor].click("Copy from {side.other().letter}")
@@ -195,7 +188,7 @@ test "Undo lasts until its own design changes, and brings back that design alone
     :move_threshold => tabs[actor].type("Stale threshold", "1750")
   }
 
-  var due = descriptions(tabs[0])
+  var due = summaries(tabs[0])
   is_untouched = due[Int(side)] == was_reset[Int(side)]
   expect tabs[0].screen().contains("{side.label} has been reset.") == is_untouched
   if is_untouched {
@@ -203,7 +196,7 @@ test "Undo lasts until its own design changes, and brings back that design alone
     due[Int(side)] = made[Int(side)]
   }
 
-  for tab in tabs { expect descriptions(tab) == due }
+  for tab in tabs { expect summaries(tab) == due }
 }
 
 // A tab that the browser has frozen in the background doesn't hear of other tabs' saves.
@@ -237,7 +230,7 @@ test "flipping a switch in a tab that slept keeps the design that another tab ma
   tab = open_designs()
   save_unheard(tab, prepared)
   tab.click("Heat recovery in Design A")
-  expect descriptions(tab)[0]
+  expect summary(tab, :a)
     == "3,300 L/s fan · CO₂ sensors · flush · heat recovery · 9 rooms have a minimum"
 }
 

@@ -1,7 +1,8 @@
 // On a touch screen, a swipe up or down scrolls the page and changes nothing.
 import test_tabs { BrowserTab, css, open_blank_tab, wait }
-import ./helpers { minute_at }
+import ./helpers { all_day, minute_at, schedule, summary }
 import ./rules/bells { clock_text }
+import ./rules/school { Room }
 
 with test_tabs
 
@@ -36,23 +37,19 @@ fn swipe(tab: BrowserTab, control: Str, along: F64, right: F64, down: F64) -> F6
   scrolled(tab) - before
 }
 
-// Math's schedule and the whole day's stale air.
-fn figures_of_a(tab: BrowserTab) -> List<Text> {
-  tab.texts(css(".side-a .room-math .flow-rate")) + tab.texts(css(".measure-stale .side-a .amount"))
-}
-
 test "a swipe up from a share scrolls the page, and a drag sideways moves its handle" {
   set_time_limit(120s)
   tab = open_on_phone()
   expect swipe(tab, math_share, 0.8, 0.0, -120.0) > 0.0
-  expect figures_of_a(tab) == ["100 L/s", "84 min"] and tab.value(math_share) == "10"
+  expect schedule(tab, :a)[Int(Room.math)] == 100 and all_day(tab, :a, [:stale]) == ["84 min"]
+  expect tab.value(math_share) == "10"
 
   tab.reload()
   tab.click("Change the designs")
-  expect figures_of_a(tab) == ["100 L/s", "84 min"]
+  expect schedule(tab, :a)[Int(Room.math)] == 100 and all_day(tab, :a, [:stale]) == ["84 min"]
 
   expect swipe(tab, math_share, 0.2, 120.0, 0.0) == 0.0
-  expect figures_of_a(tab)[0] == "424 L/s"
+  expect schedule(tab, :a)[Int(Room.math)] == 424
 }
 
 test "a swipe up leaves the fan's size, the opening level and the thresholds alone" {
@@ -69,7 +66,7 @@ test "a swipe up leaves the fan's size, the opening level and the thresholds alo
   }
 
   expect tab.texts(css(".legend li")) == ["Fresh", "Stuffy from 1,000", "Stale from 1,500"]
-  expect tab.texts(css(".plan.side-a .design-title p")) == ["2,000 L/s fan · steady flow"]
+  expect summary(tab, :a) == "2,000 L/s fan · steady flow"
 }
 
 // One of each kind.

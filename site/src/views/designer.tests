@@ -1,36 +1,29 @@
 // To work these figures out again, see rules/model.tests.
-import test_tabs { BrowserTab, css, open_tab, role, wait }
-import ../helpers { go_to, numbers }
+import test_tabs { BrowserTab, css, role, wait }
+import ../helpers {
+  fan_flow, go_to, is_warned, numbers, open_designs, reading, schedule, schedule_note, so_far,
+  summaries, summary, vent,
+}
 import ../rules/agreement { tight_design }
 import ../rules/model { Model }
+import ../rules/outcome { Measure }
 import ./scene { Scene, open_scene, set_design, unusual }
 
 with test_tabs
 
-fn open_at_end_of_day() -> BrowserTab {
-  tab = open_tab("/")
-  tab.click("Change the designs")
-  go_to(tab, "15:30")
-  tab
-}
-
-// Stale air, fan energy and heat lost.
-fn totals_of_a(tab: BrowserTab) -> List<Text> {
-  totals = tab.texts(css(".side-a .totals dd"))
-  [totals[0], totals[2], totals[3]]
-}
+const stale_and_energy = [Measure.stale, :fan, :heat]
 
 test "a bigger fan clears the air, costs more, and leaves the other design alone" {
-  tab = open_at_end_of_day()
+  tab = open_designs(time: "15:30")
   other = tab.texts(css(".side-b"))
   tab.type("Fan size in Design A", "3000")
-  expect totals_of_a(tab) == ["4 min a child", "13.1 kWh", "181.4 kWh"]
+  expect so_far(tab, :a, stale_and_energy) == ["4 min a child", "13.1 kWh", "181.4 kWh"]
   expect tab.is_visible("The rooms share 1,800 L/s, the fan’s quiet speed.")
   expect tab.texts(css(".side-b")) == other
 }
 
 test "giving one room more takes it from the others" {
-  tab = open_at_end_of_day()
+  tab = open_designs(time: "15:30")
   expect tab.count(css(".side-a .damper.room-music .stale")) > 0
   expect tab.count(css(".side-b .damper.room-music .stale")) == 0
   expect tab.count(role(:img, "Music is stale for 270 min")) == 1
@@ -39,38 +32,37 @@ test "giving one room more takes it from the others" {
   expect tab.texts(css(".side-a .damper .flow-rate")) == flows
   expect tab.texts(css(".side-a .supply")) == flows
   expect tab.count(css(".side-a .damper.room-music .stale")) == 0
-  expect totals_of_a(tab) == ["103 min a child", "8.7 kWh", "121.0 kWh"]
+  expect so_far(tab, :a, stale_and_energy) == ["103 min a child", "8.7 kWh", "121.0 kWh"]
 }
 
 test "each switch has its own effect, and switching it back undoes that" {
-  tab = open_at_end_of_day()
+  tab = open_designs(time: "15:30")
   for (name, [stale, fan_energy, heat]) in [
     ("Flush between lessons", ["66 min a child", "10.1 kWh", "126.7 kWh"]),
     ("CO₂ sensors", ["0 min a child", "7.8 kWh", "110.9 kWh"]),
     ("Heat recovery", ["84 min a child", "11.4 kWh", "30.2 kWh"]),
   ] {
     tab.click("{name} in Design A")
-    expect totals_of_a(tab) == [stale, fan_energy, heat]
+    expect so_far(tab, :a, stale_and_energy) == [stale, fan_energy, heat]
     tab.click("{name} in Design A")
-    expect totals_of_a(tab) == ["84 min a child", "8.7 kWh", "121.0 kWh"]
+    expect so_far(tab, :a, stale_and_energy) == ["84 min a child", "8.7 kWh", "121.0 kWh"]
   }
 }
 
 test "a sensor can give a fresh room more than its schedule, and pays no heed to the thresholds" {
-  tab = open_at_end_of_day()
+  tab = open_designs()
   go_to(tab, "09:19")
   for (stuffy, stale, word) in [("1000", "1500", "fresh"), ("600", "900", "stale")] {
     tab.type("Stuffy threshold", stuffy)
     tab.type("Stale threshold", stale)
     expect tab.count(css(".side-b .room-math .face.{word}")) == 1
-    expect numbers(tab, ".side-b .room-math .reading") == [999]
-    expect numbers(tab, ".side-b .supply.room-math") == [166]
-    expect numbers(tab, ".side-b .room-math .flow-rate") == [120]
+    expect reading(tab, :b, :math) == 999 and vent(tab, :b, :math) == 166
+    expect schedule(tab, :b)[Int(Room.math)] == 120
   }
 }
 
 test "a flush shows on the plan, and among the events behind a reading" {
-  tab = open_at_end_of_day()
+  tab = open_designs()
   tab.click("Flush between lessons in Design B")
   go_to(tab, "09:57")
   expect tab.texts(css(".flushing dd")) == ["2,400 L/s"]
@@ -81,11 +73,11 @@ test "a flush shows on the plan, and among the events behind a reading" {
 }
 
 test "a class that's doing sport stops a flush, but one that's eating doesn't" {
-  tab = open_at_end_of_day()
+  tab = open_designs()
   tab.click("Flush between lessons in Design A")
   go_to(tab, "12:17")
   expect tab.has_text(css(".news"), "1 class doing sport in the hall")
-  expect tab.count(css(".flushing")) == 0 and numbers(tab, ".side-a .supply.room-hall") == [360]
+  expect tab.count(css(".flushing")) == 0 and vent(tab, :a, :hall) == 360
 
   for (day, time, flow) in [
     ("Wet lunch", "12:17", 1200),
@@ -96,33 +88,33 @@ test "a class that's doing sport stops a flush, but one that's eating doesn't" {
   ] {
     tab.click(day)
     go_to(tab, time)
-    expect numbers(tab, ".side-a .totals div:last-child dd") == [flow]
+    expect fan_flow(tab, :a) == flow
   }
 
   expect tab.has_text(css(".news"), "3 classes eating in the hall")
 }
 
 test "a change that's made in mid-play applies to the whole day" {
-  tab = open_at_end_of_day()
+  tab = open_designs()
   tab.set_frame_rate(4)
   go_to(tab, "15:24")
   tab.click("Play")
   wait(1s)
   tab.type("Fan size in Design A", "3000")
   wait(2s)
-  expect totals_of_a(tab) == ["4 min a child", "13.1 kWh", "181.4 kWh"]
+  expect so_far(tab, :a, stale_and_energy) == ["4 min a child", "13.1 kWh", "181.4 kWh"]
 }
 
 test "shutting off every room stops the fan" {
-  tab = open_at_end_of_day()
+  tab = open_designs(time: "15:30")
   for room in Room.all { tab.type("Share for {room.label} in Design A", "0") }
   expect tab.is_visible("Every room is shut off, so the fan delivers nothing.")
-  expect totals_of_a(tab)[1..] == ["0.0 kWh", "0.0 kWh"]
+  expect so_far(tab, :a, [:fan, :heat]) == ["0.0 kWh", "0.0 kWh"]
 }
 
 test "no flush is reported for a room that's shut off" {
   (share, is_flushed) = each(("1", true), ("0", false))
-  tab = open_at_end_of_day()
+  tab = open_designs()
   tab.click("Fine day")
   tab.click("Flush between lessons in Design A")
   tab.type("Share for Hall in Design A", share)
@@ -133,28 +125,28 @@ test "no flush is reported for a room that's shut off" {
 }
 
 test "with no fan nothing is supplied or spent, and the fan comes back as it was" {
-  tab = open_at_end_of_day()
+  tab = open_designs(time: "15:30")
   tab.click("Fine day")
   tab.click("No fan in Design A")
-  expect totals_of_a(tab) == ["281 min a child", "0.0 kWh", "0.0 kWh"]
+  expect so_far(tab, :a, stale_and_energy) == ["281 min a child", "0.0 kWh", "0.0 kWh"]
   expect numbers(tab, ".side-a .supply") == [0; 9]
   expect tab.count(css(".plan.side-a .fan")) == 0 and tab.count(css(".plan.side-b .fan")) == 1
   expect tab.is_disabled("Fan size in Design A") and tab.is_disabled("Share for Art in Design A")
 
   tab.click("No fan in Design A")
-  expect tab.texts(css(".plan.side-a .design-title p")) == ["2,000 L/s fan · steady flow"]
-  expect totals_of_a(tab) == ["61 min a child", "8.7 kWh", "50.4 kWh"]
+  expect summary(tab, :a) == "2,000 L/s fan · steady flow"
+  expect so_far(tab, :a, stale_and_energy) == ["61 min a child", "8.7 kWh", "50.4 kWh"]
 }
 
 test "nothing credits or blames the settings of a fan that isn't there" {
-  tab = open_at_end_of_day()
+  tab = open_designs()
   for name in ["Flush between lessons", "Heat recovery"] { tab.click("{name} in Design B") }
   tab.type("Share for English in Design B", each("0", "60"))
   for side in Side.all { tab.click("No fan in {side.label}") }
 
   // This would be in a flush.
   go_to(tab, "09:58")
-  expect tab.texts(css(".plan .design-title p")) == ["No fan", "No fan"]
+  expect summaries(tab) == ["No fan", "No fan"]
   expect tab.is_visible("There’s no fan. Its settings are kept for when it returns.")
   for part in [".totals", ".supply", ".reading", ".damper", ".amount"] {
     expect tab.texts(css(".side-a {part}")) == tab.texts(css(".side-b {part}"))
@@ -168,20 +160,19 @@ test "nothing credits or blames the settings of a fan that isn't there" {
 }
 
 test "the summary line says when windows open, how many are locked, and that there's no fan" {
-  tab = open_at_end_of_day()
-  summary = css(".plan.side-a .design-title p")
+  tab = open_designs()
   tab.click("Teachers open windows in Design A")
-  expect tab.texts(summary) == ["2,000 L/s fan · steady flow · windows open at 1,200 ppm"]
+  expect summary(tab, :a) == "2,000 L/s fan · steady flow · windows open at 1,200 ppm"
   tab.click("No fan in Design A")
   for room in Room.all[..7] { tab.click("Lock {room.label} windows in Design A") }
-  expect tab.texts(summary) == ["No fan · windows open at 1,200 ppm · 7 rooms locked"]
+  expect summary(tab, :a) == "No fan · windows open at 1,200 ppm · 7 rooms locked"
   tab.click("Lock Hall windows in Design A")
-  expect tab.texts(summary) == ["No fan · windows all locked"]
+  expect summary(tab, :a) == "No fan · windows all locked"
   expect tab.count(css(".side-a .locks input")) == 8
 }
 
 test "the opening level runs from 800 to 2,500 ppm in steps of 50" {
-  tab = open_at_end_of_day()
+  tab = open_designs()
   for (name, number) in [("min", "800"), ("max", "2500"), ("step", "50")] {
     expect tab.attribute("Windows open at, in Design B", name) == number
   }
@@ -193,11 +184,9 @@ fn expect_honest_note(tab: BrowserTab, side: Side, plain: Model) {
   design = plain.design
   is_over = design.minimums.sum(minimum => Int(minimum)) > design.fan_size * 3 / 5
   airless = Room.all.filter(room => design.shares[Int(room)] > 0 and plain.schedule[Int(room)] == 0)
-  note = ".side-{side.name} .schedule-note"
-  expect (tab.count(css("{note}.danger")) == 1)
-    == (design.has_fan and (is_over or airless.size > 0))
+  expect is_warned(tab, side) == (design.has_fan and (is_over or airless.size > 0))
   if design.has_fan and not is_over {
-    words = tab.texts(css(note))[0]
+    words = schedule_note(tab, side)
     expect Room.all.filter(room => words.contains(room.label)) == airless
   }
 }
@@ -205,7 +194,7 @@ fn expect_honest_note(tab: BrowserTab, side: Side, plain: Model) {
 test "when the minimums only just fit, the note names every room that they leave with no air" {
   set_time_limit(240s)
   design = tight_design(u64(each(0..12)))
-  tab = open_at_end_of_day()
+  tab = open_designs()
   set_design(tab, :b, design)
   expect_honest_note(tab, :b, Model(:wet, design))
   tab.click("No fan in Design B")
@@ -216,7 +205,7 @@ pub fn expect_designers(tab: BrowserTab, scene: Scene) {
   for side in Side.all {
     (panel, plain) = (".designer.side-{side.name}", scene.model(side))
     scheduled = Model(scene.day, Design { ..plain.design, has_sensors: false }).supplies[0]
-    expect numbers(tab, "{panel} .damper .flow-rate") == scheduled
+    expect schedule(tab, side) == scheduled
     expect_honest_note(tab, side, plain)
     for room in Room.all {
       stale = plain.readings(room)[1..].count(ppm => ppm >= scene.limits.stale)

@@ -1,5 +1,8 @@
-import test_tabs { BrowserTab, css, open_tab, wait }
-import ../helpers { go_to, height_at, heights, minute_at, numbers }
+import test_tabs { css, open_tab, wait }
+import ../helpers {
+  go_to, height_at, heights, latest_event, minute_at, numbers, open_designs, set_minimum,
+}
+import ../rules/school { Room }
 import ./scene { open_scene, unusual }
 
 with test_tabs
@@ -73,18 +76,13 @@ test "old events are lumped together, and the parts still add up to the reading"
 }
 
 test "an explanation says what held the sensors back" {
-  tab = open_tab("/")
-  tab.click("Concert")
-  tab.click("Change the designs")
+  tab = open_designs(day: :concert)
   tab.type("Fan size in Design B", "1000")
   for (time, room, reason) in [
-    ("10:55", "English", "The fan’s quiet limit held the room back for 55 min."),
-    ("15:15", "Hall", "The room had all that its share allows for 55 min."),
+    ("10:55", Room.english, "The fan’s quiet limit held the room back for 55 min."),
+    ("15:15", :hall, "The room had all that its share allows for 55 min."),
   ] {
-    go_to(tab, time)
-    tab.press_in("Explain {room} under Design B", "enter")
-    expect tab.texts(css(".cause p"))[0].ends_with(reason)
-    tab.click("Close")
+    expect latest_event(tab, :b, room, time).ends_with(reason)
   }
 }
 
@@ -115,59 +113,46 @@ test "an explanation follows the chosen day, design and thresholds" {
   expect 1250 <= a.ppm(:math, now) < 1500 and tab.count(css("dialog .side-a .pill.stale")) == 1
 }
 
-fn latest_event(tab: BrowserTab, room: Str, time: Str) -> Text {
-  go_to(tab, time)
-  tab.press_in("Explain {room} under Design A", "enter")
-  words = tab.texts(css(".cause p"))[0]
-  tab.click("Close")
-  words
-}
-
 test "an event says how long its windows were open, and counts their air" {
-  tab = open_tab("/")
-  tab.click("Change the designs")
+  tab = open_designs()
   tab.click("Teachers open windows in Design A")
-  expect latest_event(tab, "English", "09:55")
+  expect latest_event(tab, :a, :english, "09:55")
     == "From 09:00: 31 people for 55 min, with 5.9 L/s of fresh air each. "
       + "The windows were wide open for 30 min."
 
   // They open at 09:25, which is too late to have changed that reading.
-  expect latest_event(tab, "English", "09:25")
+  expect latest_event(tab, :a, :english, "09:25")
     .ends_with("3.2 L/s of fresh air each. The windows stayed shut.")
-  expect latest_event(tab, "English", "12:15")
+  expect latest_event(tab, :a, :english, "12:15")
     .ends_with("wide open for 16 min and ajar for 15 min.")
-  expect latest_event(tab, "English", "13:30").ends_with("The windows were ajar for 10 min.")
-  expect latest_event(tab, "Corridor", "10:00").ends_with("of fresh air each.")
+  expect latest_event(tab, :a, :english, "13:30").ends_with("The windows were ajar for 10 min.")
+  expect latest_event(tab, :a, :corridor, "10:00").ends_with("of fresh air each.")
 }
 
 test "a lock or an exam is blamed, but only if teachers open windows" {
-  tab = open_tab("/")
-  tab.click("Frosty exams")
-  tab.click("Change the designs")
+  tab = open_designs(day: :exams)
   tab.click("Lock Music windows in Design A")
-  for room in ["Music", "Hall"] {
-    expect latest_event(tab, room, "09:55").ends_with("of fresh air each.")
+  for room in [Room.music, :hall] {
+    expect latest_event(tab, :a, room, "09:55").ends_with("of fresh air each.")
   }
 
   tab.click("Teachers open windows in Design A")
-  expect latest_event(tab, "Music", "09:55").ends_with("each. A lock kept the windows shut.")
-  expect latest_event(tab, "Hall", "10:55").ends_with("each. The exam kept the windows shut.")
+  expect latest_event(tab, :a, :music, "09:55").ends_with("each. A lock kept the windows shut.")
+  expect latest_event(tab, :a, :hall, "10:55").ends_with("each. The exam kept the windows shut.")
 }
 
 test "a share isn't blamed for what a minimum or a small fan did" {
-  tab = open_tab("/")
-  tab.click("Concert")
-  tab.click("Change the designs")
+  tab = open_designs(day: :concert)
   tab.click("CO₂ sensors in Design A")
   tab.type("Share for Hall in Design A", "0")
-  tab.type("Minimum for Hall in Design A", "200")
-  expect latest_event(tab, "Hall", "15:15")
+  set_minimum(tab, :a, :hall, 200)
+  expect latest_event(tab, :a, :hall, "15:15")
     .ends_with("each. Its sensor was at its limit, 260% of the room’s minimum, for 55 min.")
 
   tab.type("Fan size in Design A", "1000")
-  tab.type("Minimum for Art in Design A", "600")
-  for (room, time) in [("Hall", "15:15"), ("English", "09:55")] {
-    expect latest_event(tab, room, time)
+  set_minimum(tab, :a, :art, 600)
+  for (room, time) in [(Room.hall, "15:15"), (:english, "09:55")] {
+    expect latest_event(tab, :a, room, time)
       .ends_with("each. The fan’s quiet limit held the room back for 55 min.")
   }
 }

@@ -1,6 +1,6 @@
 // To work these figures out again, see rules/model.tests.
 import test_tabs { BrowserTab, css, open_tab }
-import ../helpers { go_to, height_at, heights }
+import ../helpers { go_to, height_at, heights, open_designs }
 import ../rules/days { Day }
 import ../rules/model
 import ./movement { is_in }
@@ -95,8 +95,7 @@ test "the chart's bands and the timetable follow the thresholds" {
 }
 
 test "a class's stale, inherited and draft minutes take the windows as they were" {
-  tab = open_tab("/")
-  tab.click("Change the designs")
+  tab = open_designs()
   tab.click("Teachers open windows in Design A")
   tab.click("Follow a class")
   expect tab.has_text(css(".side-a .whole-day"), "day: 1 min stale (1 inherited)")

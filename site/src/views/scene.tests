@@ -2,7 +2,7 @@
 // and then compares what's shown with what the plain model says of that scene.
 import test_tabs { BrowserTab, css, open_tab }
 import ../focus { Topic }
-import ../helpers { minute_at }
+import ../helpers { minute_at, open_designs }
 import ../rules/bells { Minute }
 import ../rules/days { Day }
 import ../rules/design { Design }
@@ -57,8 +57,7 @@ pub fn with_windows(day: Day) -> Scene {
 
 // The day, thresholds and time are set once the topic is open, so its views have to follow them.
 pub fn open_scene(scene: Scene, topic: Topic) -> BrowserTab {
-  tab = open_tab("/")
-  tab.click("Change the designs")
+  tab = open_designs()
   for side in Side.all { set_design(tab, side, scene.designs[Int(side)]) }
 
   tab.click(Topic.follow.label)

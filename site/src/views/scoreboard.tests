@@ -1,6 +1,6 @@
 // To work these figures out again, see rules/model.tests.
 import test_tabs { BrowserTab, css, open_tab }
-import ../helpers { go_to }
+import ../helpers { all_day, go_to, open_designs, so_far }
 import ../rules/days { Day }
 import ../rules/design { Design }
 import ../rules/model
@@ -9,8 +9,7 @@ import ./scene { Scene, open_scene, unusual, with_windows }
 with test_tabs
 
 test "the scoreboard covers the whole day, wherever the playhead is" {
-  tab = open_tab("/")
-  tab.click("Change the designs")
+  tab = open_designs()
   go_to(tab, "08:30")
   expect tab.texts(css(".amount")) == [
     "84 min", "0 min", "0 min", "0 min", "8.7 kWh", "9.0 kWh", "121.0 kWh", "129.8 kWh", "0.0 kWh",
@@ -24,8 +23,7 @@ test "the scoreboard covers the whole day, wherever the playhead is" {
 }
 
 test "two designs that are the same come out the same, on every day" {
-  tab = open_tab("/")
-  tab.click("Change the designs")
+  tab = open_designs()
   tab.type("Fan size in Design A", "2400")
   tab.click("CO₂ sensors in Design A")
   for day in ["Wet lunch", "Fine day", "Frosty exams", "Concert", "Museum trip"] {
@@ -74,7 +72,7 @@ test "a heading sorts the days by its figures, and selecting it again reverses t
 test "on the trip day, the average child is one of those in school" {
   tab = open_tab("/")
   tab.click("Museum trip")
-  expect tab.texts(css(".side-a .totals dd"))[0] == "16 min a child"
+  expect so_far(tab, :a, [:stale]) == ["16 min a child"]
   tab.click("Foxes")
   expect tab.has_text(css(".side-a .whole-day"), "Over the whole day: 49 min stale")
 
@@ -83,15 +81,13 @@ test "on the trip day, the average child is one of those in school" {
   expect tab.has_text(css(".verdict"), "gives a child 29 min less stale air")
 
   tab.click("Teachers open windows in Design A")
-  expect tab.texts(css(".side-a .amount"))[..2] == ["0 min", "122 min"]
+  expect all_day(tab, :a, [:stale, :draft]) == ["0 min", "122 min"]
 }
 
 const aired = Design { fan_size: 2000, opens_windows: true }
 
-// Stale air, draft, fan energy, heat lost and the windows' part, with this design as A.
-fn scores(day: Day, design: Design) -> Text {
-  tab = open_scene(Scene { day, designs: [design, Scene {}.designs[1]] }, :designs)
-  tab.texts(css(".side-a .amount")).join(", ")
+fn open_as_a(day: Day, design: Design) -> BrowserTab {
+  open_scene(Scene { day, designs: [design, Scene {}.designs[1]] }, :designs)
 }
 
 test "on the wet day, windows trade stale air for drafts, and for heat that isn't recovered" {
@@ -101,7 +97,7 @@ test "on the wet day, windows trade stale air for drafts, and for heat that isn'
     (Design { ..aired, has_heat_recovery: true }, "1 min, 174 min, 11.4 kWh, 61.8 kWh, 31.5 kWh"),
     (aired.with_lock(:music, true), "41 min, 134 min, 8.7 kWh, 144.8 kWh, 23.8 kWh"),
   )
-  expect scores(:wet, design) == due
+  expect all_day(open_as_a(:wet, design), :a).join(", ") == due
 }
 
 test "with no fan, the windows lose all the heat that's lost" {
@@ -119,16 +115,14 @@ test "with no fan, the windows lose all the heat that's lost" {
     has_heat_recovery: is_on,
   }
 
-  expect scores(day, design) == due
+  expect all_day(open_as_a(day, design), :a).join(", ") == due
 }
 
 test "sensors ask for less when windows open, and the other design is left alone" {
-  tab = open_tab("/")
-  tab.click("Concert")
-  tab.click("Change the designs")
+  tab = open_designs(day: :concert)
   other = tab.texts(css(".side-a"))
   tab.click("Teachers open windows in Design B")
-  expect tab.texts(css(".side-b .amount"))[..4] == ["0 min", "117 min", "7.3 kWh", "166.1 kWh"]
+  expect all_day(tab, :b)[..4] == ["0 min", "117 min", "7.3 kWh", "166.1 kWh"]
   expect tab.texts(css(".side-a")) == other
   expect tab.has_text(css(".verdict"), "151 min less stale air and 117 min more cold draft, takes")
 }
@@ -142,16 +136,14 @@ test "the running totals end at the whole day's results, and at that day's row a
     opening_level: 1400,
   }.with_lock(:music, true).with_minimum(:hall, 500)
 
-  tab = open_scene(Scene { day: :trip, designs: [design, Scene {}.designs[1]] }, :days)
+  tab = open_as_a(:trip, design)
+  tab.click("Compare all days")
   go_to(tab, "12:00")
-  expect tab.texts(css(".side-a .totals dd"))[..4]
-    == ["10 min a child", "20 min a child", "6.3 kWh", "14.8 kWh"]
+  expect so_far(tab, :a) == ["10 min a child", "20 min a child", "6.3 kWh", "14.8 kWh"]
   go_to(tab, "15:30")
-  expect tab.texts(css(".side-a .totals dd"))[..4]
-    == ["22 min a child", "44 min a child", "13.1 kWh", "30.3 kWh"]
+  expect so_far(tab, :a) == ["22 min a child", "44 min a child", "13.1 kWh", "30.3 kWh"]
 
-  expect tab.texts(css(".side-a .amount"))
-    == ["22 min", "44 min", "13.1 kWh", "30.3 kWh", "3.9 kWh"]
+  expect all_day(tab, :a) == ["22 min", "44 min", "13.1 kWh", "30.3 kWh", "3.9 kWh"]
   expect tab.texts(css(".all-days tr:has(.chosen) td:nth-child(even)"))
     == ["22 min", "44 min", "13.1 kWh", "30.3 kWh"]
 }

@@ -1,6 +1,6 @@
 // To work these figures out again, see rules/model.tests.
 import test_tabs { css, open_tab, wait }
-import ../helpers { go_to }
+import ../helpers { go_to, so_far }
 
 with test_tabs
 
@@ -18,8 +18,7 @@ test "the totals start from nothing, and count up through the day" {
     == ["0 min a child", "0 min a child", "0.6 kWh", "8.6 kWh", "1,200 L/s"]
   go_to(tab, "15:30")
   expect tab.texts(css(".side-a .totals dd")) == wet_day_under_a
-  expect tab.texts(css(".side-b .totals dd"))[..4]
-    == ["0 min a child", "0 min a child", "9.0 kWh", "129.8 kWh"]
+  expect so_far(tab, :b) == ["0 min a child", "0 min a child", "9.0 kWh", "129.8 kWh"]
 }
 
 test "no speed, rewinding or change of day along the way alters a result" {

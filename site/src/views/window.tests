@@ -1,15 +1,8 @@
-import test_tabs { BrowserTab, css, open_tab }
-import ../helpers { attribute, go_to }
+import test_tabs { BrowserTab, css }
+import ../helpers { attribute, go_to, open_designs, so_far }
 import ./plan { expect_clear_writing }
 
 with test_tabs
-
-fn open_with_windows() -> BrowserTab {
-  tab = open_tab("/")
-  tab.click("Change the designs")
-  tab.click("Teachers open windows in Design A")
-  tab
-}
 
 fn english_at(tab: BrowserTab, time: Str) -> Text {
   go_to(tab, time)
@@ -17,7 +10,8 @@ fn english_at(tab: BrowserTab, time: Str) -> Text {
 }
 
 test "a window shows its own air, which is no part of the vent's or the fan's" {
-  tab = open_with_windows()
+  tab = open_designs()
+  tab.click("Teachers open windows in Design A")
   expect english_at(tab, "09:24") == "shut"
   expect english_at(tab, "09:25") == "wide open, 150 liters a second"
   expect tab.texts(css(".side-a :is(.supply, .window).room-english")) == ["100 L/s", "150 L/s"]
@@ -31,7 +25,8 @@ test "a window shows its own air, which is no part of the vent's or the fan's" {
 }
 
 test "the thresholds never move a window, and a fine day has no draft" {
-  tab = open_with_windows()
+  tab = open_designs()
+  tab.click("Teachers open windows in Design A")
   tab.click("Fine day")
   tab.type("Windows open at, in Design A", "1400")
   for (threshold, ppm) in [
@@ -44,13 +39,14 @@ test "the thresholds never move a window, and a fine day has no draft" {
       expect (english_at(tab, time) == "shut") == is_shut
     }
 
-    expect tab.texts(css(".side-a .totals dd"))[1] == "0 min a child"
+    expect so_far(tab, :a, [:draft]) == ["0 min a child"]
   }
 }
 
 test "the windows' figures are clear in every room, on a phone too" {
   set_time_limit(120s)
-  tab = open_with_windows()
+  tab = open_designs()
+  tab.click("Teachers open windows in Design A")
   tab.type("Windows open at, in Design A", "800")
   for width in [1280, 801, 360] {
     tab.resize(width, 800)
