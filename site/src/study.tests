@@ -1,6 +1,7 @@
 import test_tabs { BrowserTab, css, open_blank_tab, open_tab }
 import ./helpers { open_designs, set_minimum, summaries, summary }
 import ./rules/school { Room }
+import ./views/scene { set_design }
 
 with test_tabs
 
@@ -58,24 +59,24 @@ test "two tabs keep each other's changes" {
   }
 }
 
+fn open_with_save(saved: Str) -> BrowserTab {
+  tab = open_blank_tab()
+  tab.store(:local, "study", saved)
+  tab.visit("/")
+  tab
+}
+
 test "a saved fan that's out of range isn't loaded" {
   (size, shown) = each(("1500", "1,500"), ("0", "2,000"))
-  tab = open_blank_tab()
-  tab.store(
-    :local,
-    "study",
-    `{"designs":[{"fan_size":?},{"fan_size":3000}],"limits":{}}`.replace("?", size),
-  )
-  tab.visit("/")
+  saved = `{"designs":[{"fan_size":?},{"fan_size":3000}],"limits":{}}`
+  tab = open_with_save(saved.replace("?", size))
   expect summary(tab, :a) == "{shown} L/s fan · steady flow"
 }
 
 test "a save with a minimum that no control can give is set aside, whole and without a word" {
   saved = `{"designs":[{"fan_size":3100,"minimums":[0,0,0,0,0,0,?,0,0]},{"fan_size":3000}],`
     + `"limits":{"stuffy":900,"stale":1400}}`
-  tab = open_blank_tab()
-  tab.store(:local, "study", saved.replace("?", "5"))
-  tab.visit("/")
+  tab = open_with_save(saved.replace("?", "5"))
   expect summaries(tab) == ["2,000 L/s fan · steady flow", "2,400 L/s fan · CO₂ sensors"]
   expect tab.value("Stuffy threshold") == "1000" and tab.value("Stale threshold") == "1500"
   expect tab.screen() == open_tab("/", browser: "unused").screen()
@@ -86,69 +87,86 @@ test "a save with a minimum that no control can give is set aside, whole and wit
   expect summary(tab, :a) == "3,100 L/s fan · steady flow · 1 room has a minimum"
 }
 
-fn expect_aired(tab: BrowserTab, side: Side) {
-  expect summary(tab, side)
-    == "3,100 L/s fan · steady flow · flush · windows open at 1,000 ppm · 1 room locked"
-  expect tab.is_checked("Lock Art windows in {side.label}")
-}
+// These two are as the page wrote them before it had windows, and before it had minimums.
+const before_windows = `{"designs":[{"fan_size":3100,"shares":[10,10,10,12,10,10,10,36,12],`
+  + `"has_sensors":false,"has_flush":true,"has_heat_recovery":false},`
+  + `{"fan_size":2400,"shares":[10,10,10,12,10,10,10,36,12],`
+  + `"has_sensors":true,"has_flush":false,"has_heat_recovery":false}],`
+  + `"limits":{"stuffy":1000,"stale":1400}}`
 
-test "a design from before windows loads, and its windows are saved, copied, reset and undone" {
-  shares = `"shares":[10,10,10,12,10,10,10,36,12]`
-  a = `{"fan_size":3100,?,"has_sensors":false,"has_flush":true,"has_heat_recovery":false}`
-  b = `{"fan_size":2400,?,"has_sensors":true,"has_flush":false,"has_heat_recovery":false}`
-  saved = `{"designs":[` + "{a},{b}" + `],"limits":{"stuffy":1000,"stale":1400}}`
-  tab = open_blank_tab()
-  tab.store(:local, "study", saved.replace("?", shares))
-  tab.visit("/")
-  tab.click("Change the designs")
-  expect summary(tab, :a) == "3,100 L/s fan · steady flow · flush"
-  expect tab.value("Stale threshold") == "1400"
-  expect tab.value("Windows open at, in Design A") == "1200"
-  expect not tab.is_checked("Teachers open windows in Design A")
-
-  tab.click("Teachers open windows in Design A")
-  tab.type("Windows open at, in Design A", "1000")
-  tab.click("Lock Art windows in Design A")
-  tab.reload()
-  tab.click("Change the designs")
-  expect_aired(tab, :a)
-
-  tab.click("Reset Design A")
-  expect saved_in(tab).designs == first_designs
-  tab.click("Undo")
-  expect_aired(tab, :a)
-  tab.click("Copy from A")
-  expect_aired(tab, :b)
-}
+const before_minimums = `{"designs":[?,?],"limits":{"stuffy":1000,"stale":1500}}`.replace(
+  "?",
+  `{"fan_size":3100,"shares":[10,10,10,12,10,10,10,36,12],"has_sensors":false,`
+    + `"has_flush":true,"has_heat_recovery":false,"has_fan":true,"opens_windows":true,`
+    + `"opening_level":1000,"locks":[false,false,false,false,false,false,true,false,false]}`,
+)
 
 fn minimums(tab: BrowserTab, side: Side) -> Text {
   Room.all.map(room => tab.value("Minimum for {room.label} in {side.label}")).join(" ")
 }
 
-test "a design from before minimums loads, and a minimum is saved, copied, reset and undone" {
-  set_time_limit(120s)
-  old_design = `{"fan_size":3100,"shares":[10,10,10,12,10,10,10,36,12],"has_sensors":false,`
-    + `"has_flush":true,"has_heat_recovery":false,"has_fan":true,"opens_windows":true,`
-    + `"opening_level":1000,"locks":[false,false,false,false,false,false,true,false,false]}`
-  saved = `{"designs":[?,?],"limits":{"stuffy":1000,"stale":1500}}`
-  (unset, given) = ("0 0 0 0 0 0 0 0 0", "0 0 0 150 0 0 0 0 0")
-  tab = open_blank_tab()
-  tab.store(:local, "study", saved.replace("?", old_design))
-  tab.visit("/")
-  tab.click("Change the designs")
-  expect_aired(tab, :a)
-  expect minimums(tab, :a) == unset
+const no_minimums = "0 0 0 0 0 0 0 0 0"
 
-  set_minimum(tab, :a, :science, 150)
+test "a design from before windows loads, with its windows off" {
+  tab = open_with_save(before_windows)
+  tab.click("Change the designs")
+  expect summary(tab, :a) == "3,100 L/s fan · steady flow · flush"
+  expect tab.value("Stale threshold") == "1400"
+  expect tab.value("Windows open at, in Design A") == "1200"
+  expect not tab.is_checked("Teachers open windows in Design A")
+}
+
+test "a design from before minimums loads, with its windows and no minimums" {
+  tab = open_with_save(before_minimums)
+  tab.click("Change the designs")
+  expect summary(tab, :a)
+    == "3,100 L/s fan · steady flow · flush · windows open at 1,000 ppm · 1 room locked"
+  expect tab.is_checked("Lock Art windows in Design A") and minimums(tab, :a) == no_minimums
+}
+
+// A design with windows, a lock and a minimum.
+const equipped = Design {
+  fan_size: 3100,
+  has_flush: true,
+  opens_windows: true,
+  opening_level: 1000,
+}.with_lock(:art, true).with_minimum(:science, 150)
+
+fn expect_equipped(tab: BrowserTab, side: Side) {
+  expect summary(tab, side)
+    == "3,100 L/s fan · steady flow · flush · 1 room has a minimum · "
+      + "windows open at 1,000 ppm · 1 room locked"
+  expect tab.is_checked("Lock Art windows in {side.label}")
+  expect minimums(tab, side) == "0 0 0 150 0 0 0 0 0"
+}
+
+test "windows and a minimum that are added to an old save outlast a reload" {
+  set_time_limit(120s)
+  tab = open_with_save(each(before_windows, before_minimums))
+  tab.click("Change the designs")
+  other = summary(tab, :b)
+  set_design(tab, :a, equipped)
   tab.reload()
   tab.click("Change the designs")
-  expect minimums(tab, :a) == given and minimums(tab, :b) == unset
+  expect_equipped(tab, :a)
+  expect summary(tab, :b) == other and minimums(tab, :b) == no_minimums
+}
+
+test "a design's windows and minimums are copied, reset and undone with it" {
+  set_time_limit(120s)
+  tab = open_designs()
+  set_design(tab, :a, equipped)
   tab.click("Copy from A")
-  expect minimums(tab, :b) == given
+  expect_equipped(tab, :b)
+
   tab.click("Reset Design A")
-  expect minimums(tab, :a) == unset
+  expect saved_in(tab).designs == [first_designs[0], equipped] and minimums(tab, :a) == no_minimums
+  undo_newest(tab)
+  expect_equipped(tab, :a)
+}
+
+fn undo_newest(tab: BrowserTab) {
   tab.press_in(css(".toast:first-child button", text: "Undo"), "enter")
-  expect minimums(tab, :a) == given
 }
 
 fn undo_oldest(tab: BrowserTab) {
