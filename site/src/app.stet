@@ -5,7 +5,7 @@ import widgets/toasts
 import widgets/tooltips
 import ./focus { Topic }
 import ./keys
-import ./rules/replay { Side }
+import ./rules/comparison { Side }
 import ./study
 import ./swipes
 import ./views/all_days { AllDays }

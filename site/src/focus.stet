@@ -1,7 +1,7 @@
 // What the meeting is looking at. No result depends on anything here.
 import ./playback
 import ./rules/bells { Minute }
-import ./rules/replay { Side }
+import ./rules/comparison { Side }
 import ./rules/school { Class, Room }
 
 pub table Topic | label: Str {

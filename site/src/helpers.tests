@@ -4,9 +4,9 @@
 // as the rules do.
 import test_tabs { BrowserTab, css, open_tab }
 import ./rules/bells { Minute }
+import ./rules/comparison { Side }
 import ./rules/days { Day }
 import ./rules/outcome { Measure }
-import ./rules/replay { Side }
 import ./rules/school { Room }
 
 pub fn minute_at(time: Str) -> Minute {

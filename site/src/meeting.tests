@@ -5,11 +5,11 @@ import test_tabs { BrowserTab, becomes_true, open_tab }
 import ./focus { Topic }
 import ./helpers { minute_at }
 import ./rules/bells { Minute }
+import ./rules/comparison { Side }
 import ./rules/days { Day }
 import ./rules/design { Design }
 import ./rules/limits { Limit, Limits }
 import ./rules/playhead { Speed }
-import ./rules/replay { Side }
 import ./rules/school { Class }
 import ./views/designer { expect_designers }
 import ./views/follow { expect_followed_class }

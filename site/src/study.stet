@@ -3,11 +3,11 @@
 import json { Json }
 import storage
 import widgets/toasts
+import ./rules/comparison { Comparison, Side }
 import ./rules/days { Day }
 import ./rules/design { Design, Setting }
 import ./rules/exposure { Breath, Exposure }
 import ./rules/limits { LimitChange, Limits }
-import ./rules/replay { Comparison, Side }
 import ./rules/school { Class }
 
 pub const first_designs = [Design { fan_size: 2000 }, Design { fan_size: 2400, has_sensors: true }]

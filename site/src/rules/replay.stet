@@ -336,30 +336,3 @@ pub fn Replay.flushed_rooms(self, minute: Minute) -> List<Room> {
   prove if flushed.size > 0 { is_due_a_flush(@day, @design, flushed[0], minute) }
   flushed
 }
-
-pub table Side | label: Str | letter: Str {
-  a            | "Design A" | "A"
-  b            | "Design B" | "B"
-}
-
-pub fn Side.other(self) -> Side {
-  if self == :a { :b } else { :a }
-}
-
-// Two designs that face one day. The page gets all of its figures from one of these.
-pub type Comparison { pub readonly day: Day, a: Replay, b: Replay }
-  claim @a.day == @day and @b.day == @day
-  claim identical(@a, Replay.new(@day, @a.design))
-  claim identical(@b, Replay.new(@day, @b.design))
-
-pub fn Comparison.new(day: Day, a: Design, b: Design) -> Comparison {
-  claim result.day == day and result.side(:a).design == a and result.side(:b).design == b
-
-  Comparison { day, a: Replay(day, a), b: Replay(day, b) }
-}
-
-pub fn Comparison.side(self, side: Side) -> read Replay {
-  claim result.day == @day
-
-  if side == :a { @a } else { @b }
-}

@@ -1,9 +1,9 @@
 // Both designs on every day, since one that suits an ordinary day may not cope with a concert.
 import fields
 import extra/data_table
+import ../rules/comparison { Comparison }
 import ../rules/days { Day }
 import ../rules/outcome { Measure, outcome }
-import ../rules/replay { Comparison }
 import ../study
 import ./labels { amount_text }
 

@@ -1,11 +1,11 @@
 // The controls for one design.
 import ../rules/bells { day_length }
+import ../rules/comparison { Side }
 import ../rules/design {
   Design, fan_step, highest_minimum, highest_opening, largest_fan, lowest_opening, minimum_step,
   smallest_fan, widest_share,
 }
 import ../rules/fan
-import ../rules/replay { Side }
 import ../rules/school { Room }
 import ../rules/shortfall { Shortfall, fan_size_needed }
 import ../rules/spells { spells }

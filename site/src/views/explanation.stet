@@ -4,8 +4,8 @@ import widgets/dialog
 import ../focus { Selection }
 import ../rules/bells { clock_text }
 import ../rules/causes { Event }
+import ../rules/comparison { Side }
 import ../rules/mixing { outdoor_ppm }
-import ../rules/replay { Side }
 import ../study
 import ./chart { Chart }
 import ./event_words

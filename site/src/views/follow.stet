@@ -2,10 +2,10 @@
 import ../focus { Selection }
 import ../playback
 import ../rules/bells { clock_text }
+import ../rules/comparison { Side }
 import ../rules/exposure { stays, tally }
 import ../rules/mixing { outdoor_ppm }
 import ../rules/peaks { peaks }
-import ../rules/replay { Side }
 import ../rules/school { Class, Room }
 import ../study
 import ./building

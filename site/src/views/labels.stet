@@ -1,8 +1,8 @@
 // Small pieces of wording that several views share.
+import ../rules/comparison { Side }
 import ../rules/design { Design }
 import ../rules/energy
 import ../rules/outcome { Measure }
-import ../rules/replay { Side }
 import ../rules/school { Room }
 import ../rules/shortfall { Shortfall }
 import ../study

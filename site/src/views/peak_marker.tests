@@ -1,6 +1,6 @@
 import test_tabs { BrowserTab, css, open_tab }
+import ../rules/comparison { Side }
 import ../rules/days { Day }
-import ../rules/replay { Side }
 import ../rules/school { Class, Room }
 
 with test_tabs

@@ -2,7 +2,7 @@
 import extra/zoomable { Zoomable }
 import ../focus { Selection }
 import ../playback
-import ../rules/replay { Side }
+import ../rules/comparison { Side }
 import ../rules/school { Room }
 import ../study
 import ./building

@@ -1,7 +1,7 @@
 // Every room's whole day, with its peaks marked.
 import ../focus { Selection }
+import ../rules/comparison { Side }
 import ../rules/peaks { peaks }
-import ../rules/replay { Side }
 import ../rules/school { Room }
 import ../study
 import ./chart { Chart }

@@ -4,11 +4,11 @@ import test_tabs { BrowserTab, css, open_tab }
 import ../focus { Topic }
 import ../helpers { minute_at, open_designs }
 import ../rules/bells { Minute }
+import ../rules/comparison { Side }
 import ../rules/days { Day }
 import ../rules/design { Design }
 import ../rules/limits { Limits }
 import ../rules/model { Model }
-import ../rules/replay { Side }
 import ../rules/school { Class, Room }
 
 // The defaults are how the page opens.

@@ -1,6 +1,6 @@
 // The two designs' results for the whole day, side by side and in a sentence.
+import ../rules/comparison { Side }
 import ../rules/outcome { Measure, Outcome, outcome }
-import ../rules/replay { Side }
 import ../study
 import ./labels { amount_text }
 

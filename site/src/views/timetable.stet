@@ -4,8 +4,8 @@ import extra/data_table
 import ../focus
 import ../playback
 import ../rules/bells { clock_text }
+import ../rules/comparison { Side }
 import ../rules/exposure { Tally, stays, tally }
-import ../rules/replay { Side }
 import ../rules/school { Slot }
 import ../rules/spells { Spell }
 import ../study

@@ -1,7 +1,7 @@
 // What a design has added up to, by the moment that's on show.
 import ../playback
+import ../rules/comparison { Side }
 import ../rules/energy
-import ../rules/replay { Side }
 import ../study
 import ./labels { kilowatt_hours }
 

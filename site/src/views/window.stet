@@ -1,6 +1,6 @@
 // The windows on a plan, seen from above, and the key to them.
 import ../playback
-import ../rules/replay { Side }
+import ../rules/comparison { Side }
 import ../rules/school { Room }
 import ../study
 import ./flow_tag { FlowTag }
