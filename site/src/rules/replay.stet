@@ -4,6 +4,7 @@ import ./bells { Minute, Session, day_length }
 import ./days { Day }
 import ./design { Design }
 import ./fan { Airflow }
+import ./flush
 import ./mixing { Excess }
 import ./school { Class, Room, room_count }
 import ./windows { Opening }
@@ -38,7 +39,7 @@ spec fn Frame.has_breath_of(self, day: Day, minute: Minute) -> Bool {
 spec fn Frame.runs_fan_of(self, day: Day, design: Design, minute: Minute) -> Bool {
   opaque
 
-  is_flushing = any room: Room { is_due_a_flush(day, design, room, minute) }
+  is_flushing = any room: Room { flush.is_due(day, design, room, minute) }
   is_right_speed = if is_flushing {
     @airflow.delivered == design.fan_size
   } else {
@@ -58,7 +59,7 @@ spec fn Frame.keeps_schedule_of(self, day: Day, design: Design, minute: Minute) 
   schedule = fan.schedule(design)
   schedule.size == room_count and every room: Room {
     extra = @airflow.supply(room) - schedule[Int(room)]
-    extra == 0 or (extra > 0 and is_due_a_flush(day, design, room, minute))
+    extra == 0 or (extra > 0 and flush.is_due(day, design, room, minute))
   }
 }
 
@@ -126,8 +127,8 @@ fn Frame.new(
   claim result.keeps_schedule_of(day, design, minute) and result.keeps_minimums_of(design)
   claim result.moves_windows_of(day, design, minute, before)
 
-  flushed = flushed_rooms(day, design, minute)
-  prove if flushed.size > 0 { is_due_a_flush(day, design, flushed[0], minute) }
+  flushed = flush.rooms_due(day, design, minute)
+  prove if flushed.size > 0 { flush.is_due(day, design, flushed[0], minute) }
   readings = excess.map(level => mixing.to_ppm(level))
   airflow = fan.airflow(design, readings, flushed)
   openings: List<Opening> = Room.all.map(
@@ -150,30 +151,6 @@ fn Frame.stir(self, room: Room, level: Excess) -> Excess {
   claim result == mixing.mixed(room, level, @fresh_air(room), @breath[Int(room)])
 
   mixing.mix(room, level, @fresh_air(room), @breath[Int(room)])
-}
-
-// A flush lasts for a changeover, and clears the rooms that were in use just before it. It's
-// too loud to teach over, and one fan serves every room, so teaching anywhere rules it out.
-fn flushed_rooms(day: Day, design: Design, minute: Minute) -> List<Room> {
-  claim every room: Room {
-    result.has(room) == is_due_a_flush(day, design, room, minute)
-  }
-
-  if not design.has_fan or not design.has_flush { return [] }
-  if bells.changing_to(minute) is none or day.is_teaching(minute) { return [] }
-  ended = bells.session_at(minute)
-  Room.all.filter(room => design.share(room) > 0 and day.crowd(room, ended.start).people() > 0)
-}
-
-spec fn is_due_a_flush(day: Day, design: Design, room: Room, minute: Minute) -> Bool {
-  design.has_fan
-    and design.has_flush
-    and bells.changing_to(minute) is not none
-    and every class: Class {
-      day.slot_at(class, minute).activity is not :lesson | :exam | :singing | :sport
-    }
-    and design.share(room) > 0
-    and day.crowd(room, bells.session_at(minute).start).people() > 0
 }
 
 pub fn Replay.airflow(self, minute: Minute) -> read Airflow {
@@ -328,11 +305,11 @@ pub fn Replay.flushed_rooms(self, minute: Minute) -> List<Room> {
   claim result.is_empty() == (@airflow(minute).delivered < @design.fan_size)
   claim every room in result { @design.share(room) > 0 }
 
-  flushed = flushed_rooms(@day, @design, minute)
+  flushed = flush.rooms_due(@day, @design, minute)
   prove if flushed.is_empty() {
-    every room: Room { not is_due_a_flush(@day, @design, room, minute) }
+    every room: Room { not flush.is_due(@day, @design, room, minute) }
   }
 
-  prove if flushed.size > 0 { is_due_a_flush(@day, @design, flushed[0], minute) }
+  prove if flushed.size > 0 { flush.is_due(@day, @design, flushed[0], minute) }
   flushed
 }
