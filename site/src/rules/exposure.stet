@@ -1,9 +1,10 @@
 // The air that one class breathes as it follows its timetable.
 import ./bells { Minute, Session, day_length }
 import ./days { Day }
+import ./inheriting { excess_since, fresh_start_helps }
 import ./limits { Limits }
 import ./mixing { Excess, outdoor_ppm }
-import ./replay { Replay, fresh_start_helps }
+import ./replay { Replay }
 import ./school { Class, Room, Slot }
 import ./spells { Spell, spells }
 
@@ -58,13 +59,13 @@ pub fn breaths(replay: Replay, class: Class) -> List<Breath> {
 
     // While the class is indoors, `own` is the room's air mixed again from the start of its stay.
     invariant if minute > 0 and replay.day.slot_at(class, minute - 1).place is :inside(room) {
-      own == replay.excess_since(room, stay_start(replay.day, class, minute - 1), minute)
+      own == excess_since(replay, room, stay_start(replay.day, class, minute - 1), minute)
     }
 
     slot = replay.day.slot_at(class, minute)
     if slot.place is :inside(room) {
       own = replay.stir(room, if last_slot == slot { own } else { 0 }, minute)
-      prove own == replay.excess_since(room, stay_start(replay.day, class, minute), minute + 1)
+      prove own == excess_since(replay, room, stay_start(replay.day, class, minute), minute + 1)
       ppm = replay.ppm(room, minute + 1)
       is_in_draft =
         replay.day.celsius < draft_below_celsius and replay.opening(room, minute) != :shut
@@ -108,7 +109,7 @@ spec fn air_after_fresh_start(replay: Replay, class: Class, minute: Minute) -> I
   require minute < day_length
 
   :inside(room) = replay.day.slot_at(class, minute).place else return outdoor_ppm
-  excess = replay.excess_since(room, stay_start(replay.day, class, minute), minute + 1)
+  excess = excess_since(replay, room, stay_start(replay.day, class, minute), minute + 1)
   mixing.nearest_ppm(excess)
 }
 

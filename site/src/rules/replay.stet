@@ -258,34 +258,6 @@ pub proof fn mixing_uses_vents_and_windows(replay: Replay, room: Room, minute: M
   prove replay.frames[minute].leads_to(replay.frames[minute + 1].excess)
 }
 
-// What a room would hold at `end`, with the same airflow and people, had it held outdoor air at
-// `start`.
-pub spec fn Replay.excess_since(self, room: Room, start: Minute, end: Minute) -> Int {
-  claim result >= 0
-
-  if end <= start { 0 } else { @stirred(room, @excess_since(room, start, end - 1), end - 1) }
-}
-
-// A fresh start never hurts, and never saves more than was in the room.
-pub proof fn fresh_start_helps(replay: Replay, room: Room, start: Minute, end: Minute) {
-  require start <= end
-
-  spec saved = replay.excess(room, end) - replay.excess_since(room, start, end)
-  claim 0 <= saved <= replay.excess(room, start)
-
-  if start < end {
-    fresh_start_helps(replay, room, start, end - 1)
-    mixing_uses_vents_and_windows(replay, room, end - 1)
-    mixing.a_gap_never_grows(
-      room,
-      replay.excess_since(room, start, end - 1),
-      replay.excess(room, end - 1),
-      replay.airflow(end - 1).supply(room) + replay.window_flow(room, end - 1),
-      replay.day.breathed_into(room, end - 1),
-    )
-  }
-}
-
 // What's left of some part of a room's carbon dioxide, after one minute's fresh air. Every part is
 // diluted alike, which is what lets a reading be traced back to those who breathed it out.
 pub fn Replay.dilute(self, room: Room, part: Excess, minute: Minute) -> Excess {
