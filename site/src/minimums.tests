@@ -1,6 +1,9 @@
 // A room's minimum, from its control to the plans. The figures are the owner's own.
 import test_tabs { css }
-import ./helpers { all_day, fan_flow, go_to, is_warned, latest_event, numbers, open_designs, reading, schedule, schedule_note, set_minimum, summary, vent }
+import ./helpers {
+  all_day, fan_flow, go_to, is_warned, latest_event, numbers, open_designs, reading, schedule,
+  schedule_note, set_minimum, summary, vent,
+}
 import ./rules/school { Room }
 
 with test_tabs

@@ -1,12 +1,13 @@
 // The school's clock. The bells ring at the same times on every day.
 
 pub const day_length = 420
+pub const changeover_length = 5
 const opening_time = 8 * 60 + 30
 
 // The minutes since the gates opened at 08:30.
 pub type Minute = Int where 0 <= it <= day_length
 
-// A bell starts and ends each session. The five minutes between two sessions are a changeover.
+// A bell starts and ends each session. The minutes between two sessions are a changeover.
 pub table Session | label: Str | start: Minute | end: Minute {
   arrival         | "Arrival"  | 0             | 25
   lesson_1        | "Lesson 1" | 30            | 85
@@ -37,6 +38,12 @@ pub fn clock_text(minute: Int) -> Text {
 }
 
 expect clock_text(0) == "08:30" and clock_text(35) == "09:05" and clock_text(day_length) == "15:30"
+
+test "every changeover is the same length" {
+  for i in 1..Session.all.size {
+    expect Session.all[i].start - Session.all[i - 1].end == changeover_length
+  }
+}
 
 test "a changeover runs from one bell to the next" {
   expect session_at(84) == :lesson_1 and changing_to(84) is none

@@ -7,9 +7,7 @@ import ./school { Class, Room }
 // A flush lasts for a changeover, and clears the rooms that were in use just before it. It's
 // too loud to teach over, and one fan serves every room, so teaching anywhere rules it out.
 pub fn rooms_due(day: Day, design: Design, minute: Minute) -> List<Room> {
-  claim every room: Room {
-    result.has(room) == is_due(day, design, room, minute)
-  }
+  claim every room: Room { result.has(room) == is_due(day, design, room, minute) }
 
   if not design.has_fan or not design.has_flush { return [] }
   if bells.changing_to(minute) is none or day.is_teaching(minute) { return [] }

@@ -10,7 +10,11 @@ import ./school { Room }
 pub spec fn excess_since(replay: Replay, room: Room, start: Minute, end: Minute) -> Int {
   claim result >= 0
 
-  if end <= start { 0 } else { replay.stirred(room, excess_since(replay, room, start, end - 1), end - 1) }
+  if end <= start {
+    0
+  } else {
+    replay.stirred(room, excess_since(replay, room, start, end - 1), end - 1)
+  }
 }
 
 // A fresh start never hurts, and never saves more than was in the room.

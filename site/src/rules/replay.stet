@@ -1,13 +1,15 @@
 // A whole day under a design, worked out before anything is played. The page only looks things up
 // in a Replay, so how it's played back can't change a result.
-import ./bells { Minute, Session, day_length }
+import ./bells { Minute, day_length }
 import ./days { Day }
 import ./design { Design }
 import ./fan { Airflow }
 import ./flush
 import ./mixing { Excess }
-import ./school { Class, Room, room_count }
+import ./school { Room, room_count }
 import ./windows { Opening }
+
+part guarantees
 
 // The air in each room as a minute begins, and the breath and fresh air that the minute adds.
 data Frame { excess: List<Excess>, breath: List<Size>, airflow: Airflow, openings: List<Opening> }
@@ -159,70 +161,12 @@ pub fn Replay.airflow(self, minute: Minute) -> read Airflow {
   @frames[minute].airflow
 }
 
-// Adding up the figures at the nine vents gives the fan's own, which is within its size.
-pub proof fn vents_never_exceed_fan(replay: Replay, minute: Minute) {
-  spec vents = Room.all.sum(room => replay.airflow(minute).supply(room))
-  claim vents == replay.airflow(minute).delivered and vents <= replay.design.fan_size
-}
-
-pub proof fn no_fan_gives_no_air(replay: Replay, room: Room, minute: Minute) {
-  require not replay.design.has_fan
-  claim replay.airflow(minute).delivered == 0 and replay.airflow(minute).supply(room) == 0
-}
-
-// Only a fan that's missing, or too small for the minimums, can leave a room short of its own.
-pub proof fn minimums_hold_all_day(replay: Replay, room: Room, minute: Minute) {
-  require replay.design.has_fan
-  require Room.all.sum(other => Int(replay.design.minimum(other))) * 100
-    <= replay.design.fan_size * 60
-  claim replay.airflow(minute).supply(room) >= replay.design.minimums[Int(room)]
-
-  prove fan.meets_minimums(replay.design)
-  prove replay.frames[minute].keeps_minimums_of(replay.design)
-}
-
-// The fan never drowns out a lesson, even one that carries on through the bells.
-pub proof fn lessons_are_quiet(replay: Replay, class: Class, session: Session, minute: Minute) {
-  require session.start - 5 <= minute < session.end
-  require replay.day.slot_in(class, session).place is :inside(_)
-  require replay.day.slot_at(class, minute) == replay.day.slot_in(class, session)
-  claim replay.airflow(minute).delivered <= fan.quiet_flow(replay.design)
-}
-
-// Nor does it drown out a class that's shown being taught, whatever the bells say or it does next.
-pub proof fn teaching_is_quiet(replay: Replay, class: Class, minute: Minute) {
-  require replay.day.slot_at(class, minute).activity is :lesson | :exam | :singing | :sport
-  claim replay.airflow(minute).delivered <= fan.quiet_flow(replay.design)
-  claim replay.flushed_rooms(minute).is_empty()
-}
-
 pub fn Replay.opening(self, room: Room, minute: Minute) -> Opening {
   @frames[minute].openings[Int(room)]
 }
 
 pub fn Replay.window_flow(self, room: Room, minute: Minute) -> Int {
   @opening(room, minute).flow(room)
-}
-
-// Windows start the day shut, and then follow the readings that the page shows.
-pub proof fn windows_follow_readings(replay: Replay, room: Room, minute: Minute) {
-  spec before = if minute == 0 { Opening.shut } else { replay.opening(room, minute - 1) }
-  spec ppm = mixing.nearest_ppm(replay.excess(room, minute))
-  spec now = replay.opening(room, minute)
-  claim windows.follows_rule(replay.day, replay.design, room, minute, ppm, before, now)
-}
-
-// No lock is forced, no empty room is chilled and no exam is disturbed.
-pub proof fn windows_do_no_harm(replay: Replay, room: Room, minute: Minute) {
-  require replay.opening(room, minute) != :shut or replay.window_flow(room, minute) != 0
-  claim replay.design.opens_windows and room != :corridor and not replay.design.locks[Int(room)]
-  claim any class: Class { replay.day.slot_at(class, minute).place == :inside(room) }
-  claim every class: Class {
-    slot = replay.day.slot_at(class, minute)
-    slot.place != :inside(room) or slot.activity != :exam
-  }
-
-  windows_follow_readings(replay, room, minute)
 }
 
 pub fn Replay.excess(self, room: Room, minute: Minute) -> Excess {

@@ -1,6 +1,9 @@
 // To work these figures out again, see rules/model.tests.
 import test_tabs { BrowserTab, css, role, wait }
-import ../helpers { fan_flow, go_to, is_warned, numbers, open_designs, reading, schedule, schedule_note, so_far, summaries, summary, vent }
+import ../helpers {
+  fan_flow, go_to, is_warned, numbers, open_designs, reading, schedule, schedule_note, so_far,
+  summaries, summary, vent,
+}
 import ../rules/agreement { tight_design }
 import ../rules/model { Model }
 import ../rules/outcome { Measure }

@@ -1,5 +1,7 @@
 import test_tabs { css, open_tab, wait }
-import ../helpers { go_to, height_at, heights, latest_event, minute_at, numbers, open_designs, set_minimum }
+import ../helpers {
+  go_to, height_at, heights, latest_event, minute_at, numbers, open_designs, set_minimum,
+}
 import ../rules/school { Room }
 import ./scene { open_scene, unusual }
 
