@@ -3,11 +3,13 @@
 import json { Json }
 import storage
 import widgets/toasts
+import ./rules/bells { Minute }
 import ./rules/comparison { Comparison, Side }
 import ./rules/days { Day }
 import ./rules/design { Design, Setting }
 import ./rules/exposure { Breath, Exposure }
 import ./rules/limits { LimitChange, Limits }
+import ./rules/outcome { Outcome, outcome }
 import ./rules/school { Class }
 
 pub const first_designs = [Design { fan_size: 2000 }, Design { fan_size: 2400, has_sensors: true }]
@@ -28,11 +30,15 @@ pub live limits = @store.value.limits
 live designs = @store.value.designs
 
 pub live comparison = Comparison(@day, design_of(:a), design_of(:b))
-pub live exposures = Side.all.map(side => Exposure(@comparison.side(side)))
+live exposures = Side.all.map(side => Exposure(@comparison.side(side)))
 
 pub fn design_of(side: Side) -> Design { @designs[Int(side)] }
 
 pub fn breaths(side: Side, class: Class) -> List<Breath> { @exposures[Int(side)].of_class(class) }
+
+pub fn outcome_of(side: Side, until: Minute) -> Outcome {
+  outcome(@comparison.side(side), @exposures[Int(side)], @limits, until)
+}
 
 pub fn choose_day(chosen: Day) { @day = chosen }
 

@@ -62,8 +62,9 @@ fn expect_same_rooms(replay: Replay, plain: Model) {
 
 fn expect_same_classes(replay: Replay, plain: Model, limits: Limits, until: Minute) {
   breathed = Exposure(replay)
-  expect breathed.stale_per_child(until, limits) == plain.stale_per_child(limits, until: until)
-  expect breathed.draft_per_child(until) == plain.draft_per_child(until: until)
+  child = breathed.average_child(until, limits)
+  expect child.stale == plain.stale_per_child(limits, until: until)
+  expect child.draft == plain.draft_per_child(until: until)
   for class in Class.all {
     for minute, breath in breathed.of_class(class) {
       expect breath.ppm == plain.air(class, minute)

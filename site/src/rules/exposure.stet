@@ -169,29 +169,27 @@ pub fn Exposure.new(replay: Replay) -> Exposure {
 
 pub fn Exposure.of_class(self, class: Class) -> [Breath] { @by_class[Int(class)] }
 
-// The minutes of stale air that the average child in school has had.
-pub fn Exposure.stale_per_child(self, until: Minute, limits: Limits) -> Int {
+// The minutes of stale air, and of cold draft, that the average child in school has had.
+pub data AverageChild { stale: Int, draft: Int }
+
+pub fn Exposure.average_child(self, until: Minute, limits: Limits) -> AverageChild {
   claim is_average(
-    result,
+    result.stale,
     @day,
     Class.all.map(class => @of_class(class)[..until].count(breath => breath.ppm >= limits.stale)),
   )
 
-  per_child(@day, Class.all.map(class => tally(@of_class(class)[..until], limits).stale))
-}
-
-// The same for minutes in a cold draft.
-pub fn Exposure.draft_per_child(self, until: Minute) -> Int {
   claim is_average(
-    result,
+    result.draft,
     @day,
     Class.all.map(class => @of_class(class)[..until].count(breath => breath.is_in_draft)),
   )
 
-  per_child(
-    @day,
-    Class.all.map(class => @of_class(class)[..until].count(breath => breath.is_in_draft)),
-  )
+  tallies = Class.all.map(class => tally(@of_class(class)[..until], limits))
+  AverageChild {
+    stale: per_child(@day, tallies.map(minutes => minutes.stale)),
+    draft: per_child(@day, tallies.map(minutes => minutes.draft)),
+  }
 }
 
 // `minutes` has a figure for each class.

@@ -30,10 +30,10 @@ test "the average child is weighted by the size of each class" {
     == [49, 0, 10, 0, 26, 0]
 
   // That's (30 * 49 + 26 * 10 + 27 * 26) / 83, or 29.3, since the other 87 are at the museum.
-  expect exposure.stale_per_child(day_length, Limits {}) == 29
+  expect exposure.average_child(day_length, Limits {}).stale == 29
 
   // On the wet day it's 84.4, where a plain average of the classes would be 83.3.
-  expect Exposure(Replay(:wet, steady)).stale_per_child(day_length, Limits {}) == 84
+  expect Exposure(Replay(:wet, steady)).average_child(day_length, Limits {}).stale == 84
 }
 
 test "those on the trip aren't counted, even for the stale air that they leave through" {
@@ -43,7 +43,7 @@ test "those on the trip aren't counted, even for the stale air that they leave t
     == [338, 4, 328, 4, 331, 4]
 
   // That's (30 * 338 + 26 * 328 + 27 * 331) / 83, or 332.6.
-  expect exposure.stale_per_child(day_length, strict) == 333
+  expect exposure.average_child(day_length, strict).stale == 333
 }
 
 test "a class never inherits more than is in the air" (day: Day, design: Design, class: Class) {
@@ -56,8 +56,8 @@ test "one class's first stale minute doesn't round away to nothing" {
   exposure = Exposure(Replay(:fine, steady))
   first =
     exposure.of_class(:bees).find_where(breath => breath.ppm >= 1500) else panic("none is stale")
-  expect exposure.stale_per_child(first, Limits {}) == 0
-  expect exposure.stale_per_child(first + 1, Limits {}) == 1
+  expect exposure.average_child(first, Limits {}).stale == 0
+  expect exposure.average_child(first + 1, Limits {}).stale == 1
 }
 
 test "rounding doesn't decide whether a minute is inherited" {

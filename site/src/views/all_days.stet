@@ -1,9 +1,12 @@
 // Both designs on every day, since one that suits an ordinary day may not cope with a concert.
 import fields
 import extra/data_table
+import ../rules/bells { day_length }
 import ../rules/comparison { Comparison }
 import ../rules/days { Day }
-import ../rules/outcome { Measure, outcome }
+import ../rules/exposure { Exposure }
+import ../rules/outcome { Measure, Outcome, outcome }
+import ../rules/replay { Replay }
 import ../study
 import ./labels { amount_text }
 
@@ -21,10 +24,13 @@ data Line {
 
 Line is fields.Fields
 
+fn whole_day(replay: Replay) -> Outcome {
+  outcome(replay, Exposure(replay), study.limits, day_length)
+}
+
 fn line_for(day: Day) -> Line {
   comparison = Comparison(day, study.design_of(:a), study.design_of(:b))
-  a = outcome(comparison.side(:a), study.limits)
-  b = outcome(comparison.side(:b), study.limits)
+  (a, b) = (whole_day(comparison.side(:a)), whole_day(comparison.side(:b)))
   Line {
     day,
     stale_a: a.amount(:stale),

@@ -1,18 +1,18 @@
 // Small pieces of wording that several views share.
 import ../rules/comparison { Side }
 import ../rules/design { Design }
-import ../rules/energy
 import ../rules/outcome { Measure }
 import ../rules/school { Room }
 import ../rules/shortfall { Shortfall }
 import ../study
 
-fn tenths_text(tenths: Int) -> Text { "{tenths / 10}.{tenths % 10}" }
-
-pub fn kilowatt_hours(watt_hours: Int) -> Text { tenths_text(energy.tenths_of_kwh(watt_hours)) }
+// An amount without its unit. Energy comes in tenths.
+pub fn amount_figure(measure: Measure, amount: Int) -> Text {
+  if measure is :stale | :draft { "{amount}" } else { "{amount / 10}.{amount % 10}" }
+}
 
 pub fn amount_text(measure: Measure, amount: Int) -> Text {
-  if measure is :stale | :draft { "{amount} min" } else { "{tenths_text(amount)} kWh" }
+  "{amount_figure(measure, amount)} {measure.unit}"
 }
 
 fn describe_fan(design: Design) -> Text {

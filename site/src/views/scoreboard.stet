@@ -1,6 +1,7 @@
 // The two designs' results for the whole day, side by side and in a sentence.
+import ../rules/bells { day_length }
 import ../rules/comparison { Side }
-import ../rules/outcome { Measure, Outcome, outcome }
+import ../rules/outcome { Measure, Outcome }
 import ../study
 import ./labels { amount_text }
 
@@ -18,7 +19,7 @@ fn verdict(a: Outcome, b: Outcome) -> Text {
 }
 
 pub view Scoreboard() {
-  live outcomes = Side.all.map(side => outcome(study.comparison.side(side), study.limits))
+  live outcomes = Side.all.map(side => study.outcome_of(side, day_length))
 
   <section class="panel scoreboard" aria-label="Results for the whole day">
     <p class="verdict">

@@ -1,34 +1,20 @@
 // What a design has added up to, by the moment that's on show.
 import ../playback
 import ../rules/comparison { Side }
-import ../rules/energy
+import ../rules/outcome { Measure, Outcome }
 import ../study
-import ./labels { kilowatt_hours }
+import ./labels { amount_figure }
 
 pub view RunningTotals(side: Side) {
   live replay = study.comparison.side(side)
-  live used = energy.used_until(@replay, playback.minute)
-  live stale = study.exposures[Int(side)].stale_per_child(playback.minute, study.limits)
-  live draft = study.exposures[Int(side)].draft_per_child(playback.minute)
+  live so_far = study.outcome_of(side, playback.minute)
   live is_flushing = not @replay.flushed_rooms(playback.minute).is_empty()
 
   <dl class="totals">
-    <div>
-      <dt>"Stale air so far"</dt>
-      <dd class.some-stale={@stale > 0}>"{@stale}" <small>" min a child"</small></dd>
-    </div>
-    <div>
-      <dt>"Cold draft so far"</dt>
-      <dd class.some-draft={@draft > 0}>"{@draft}" <small>" min a child"</small></dd>
-    </div>
-    <div>
-      <dt>"Fan energy so far"</dt>
-      <dd>{kilowatt_hours(@used.fan_watt_hours)} <small>" kWh"</small></dd>
-    </div>
-    <div>
-      <dt>"Heat lost so far"</dt>
-      <dd>{kilowatt_hours(@used.heat_watt_hours)} <small>" kWh"</small></dd>
-    </div>
+    <Total label="Stale air so far" so_far={@so_far} measure={:stale}/>
+    <Total label="Cold draft so far" so_far={@so_far} measure={:draft}/>
+    <Total label="Fan energy so far" so_far={@so_far} measure={:fan}/>
+    <Total label="Heat lost so far" so_far={@so_far} measure={:heat}/>
     <div class.flushing={@is_flushing}>
       <dt>
         if @is_flushing {
@@ -42,4 +28,21 @@ pub view RunningTotals(side: Side) {
       <dd>{@replay.airflow(playback.minute).delivered.with_commas()} <small>" L/s"</small></dd>
     </div>
   </dl>
+}
+
+view Total(label: Str, so_far: Outcome, measure: Measure) {
+  live amount = so_far.amount(measure)
+
+  <div>
+    <dt>{label}</dt>
+    <dd
+      class.some-stale={measure == :stale and @amount > 0}
+      class.some-draft={measure == :draft and @amount > 0}
+    >
+      {amount_figure(measure, @amount)}
+      <small>
+        " {measure.unit}" if measure is :stale | :draft { " a child" }
+      </small>
+    </dd>
+  </div>
 }
