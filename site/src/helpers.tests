@@ -56,7 +56,7 @@ pub fn summary(tab: BrowserTab, side: Side) -> Text {
 pub fn summaries(tab: BrowserTab) -> List<Text> { Side.all.map(side => summary(tab, side)) }
 
 pub fn schedule(tab: BrowserTab, side: Side) -> List<Int> {
-  numbers(tab, ".side-{side.name} .damper .flow-rate")
+  numbers(tab, ".side-{side.name} .per-room .readout")
 }
 
 pub fn schedule_note(tab: BrowserTab, side: Side) -> Text {

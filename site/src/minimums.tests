@@ -28,7 +28,7 @@ test "a minimum takes its air from the other rooms, until the room's share gives
 
 test "a minimum that's already met changes nothing, until another room takes more" {
   tab = open_designs()
-  figures = css(".reading, .supply, .totals, .amount, .flow-rate")
+  figures = css(".reading, .supply, .totals, .amount, .readout")
   before = tab.texts(figures)
   set_minimum(tab, :a, :library, 100)
   expect tab.texts(figures) == before
@@ -107,7 +107,7 @@ test "a fan that's too small for the minimums stays quiet, and the page says wha
   }
 
   expect numbers(tab, ".side-a .supply") == [0, 0, 0, 450, 0, 0, 450, 300, 0]
-  expect numbers(tab, ".flow-rate.danger") == [450, 450, 300]
+  expect numbers(tab, ".readout.danger") == [450, 450, 300]
   expect summary(tab, :a).ends_with("3 rooms have a minimum · fan too small for them")
   expect schedule_note(tab, :a)
     == "The minimums add up to 1,600 L/s, but the fan’s quiet speed is 1,200. So they’re all cut "

@@ -130,7 +130,7 @@ pub fn airing(replay: Replay, room: Room, event: Event) -> Airing {
 
   openings = List.filled_by(event.end - event.start, i => replay.opening(room, event.start + i))
   :allowed(
-    wide_minutes: openings.count(opening => opening == :wide),
+    wide_minutes: openings.count(opening => opening == :wide_open),
     ajar_minutes: openings.count(opening => opening == :ajar),
     average_flow: F64(openings.sum(opening => opening.flow(room))) / F64(openings.size),
   )

@@ -14,7 +14,7 @@ pub const highest_opening = 2500
 // What the fan delivers at full speed, in liters a second.
 pub type FanSize = Int where smallest_fan <= it <= largest_fan
 
-// How far a room's damper is open. Only the proportions between the rooms matter.
+// A room's part of the fan's air. Only the proportions between the rooms matter.
 pub type Share = Int where 0 <= it <= widest_share
 
 // The least air that a room is to get from the fan, in liters a second.

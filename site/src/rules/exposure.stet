@@ -91,7 +91,7 @@ spec fn air_around(replay: Replay, class: Class, minute: Minute) -> Int {
 
 spec fn has_draft(replay: Replay, class: Class, minute: Minute) -> Bool {
   :inside(room) = replay.day.slot_at(class, minute).place else return false
-  replay.day.celsius < 12 and replay.opening(room, minute) is :ajar | :wide
+  replay.day.celsius < 12 and replay.opening(room, minute) is :ajar | :wide_open
 }
 
 // When the class began what it's doing in this minute.

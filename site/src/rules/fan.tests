@@ -1,17 +1,17 @@
 const fresh = [420; room_count]
 
-test "a steady fan divides its quiet flow by the dampers" {
+test "a steady fan divides its quiet flow by the shares" {
   air = airflow(Design { fan_size: 2000 }, fresh, [])
   expect air.delivered == 1200
   expect air.supplies == [100, 100, 100, 120, 100, 100, 100, 360, 120]
 }
 
-test "opening one damper takes air from the other rooms" {
+test "raising one share takes air from the other rooms" {
   design = Design { fan_size: 2000, shares: [10, 10, 10, 12, 10, 40, 10, 36, 12] }
   expect schedule(design) == [80, 80, 80, 96, 80, 320, 80, 288, 96]
 }
 
-test "with every damper shut, the fan delivers nothing, even in a flush" {
+test "with every share at 0, the fan delivers nothing, even in a flush" {
   design = Design { fan_size: 2000, shares: [0; room_count], has_sensors: each(false, true) }
   expect airflow(design, [3000; room_count], [:hall]).delivered == 0
 }

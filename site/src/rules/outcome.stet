@@ -12,12 +12,12 @@ pub fn outcome(replay: Replay, breathed: Exposure, limits: Limits, until: Minute
   Outcome { child: breathed.average_child(until, limits), used: energy.used_until(replay, until) }
 }
 
-pub table Measure | label: Str | unit: Str {
-  stale           | "Stale air for the average child" | "min"
+pub table Measure | label: Str                         | unit: Str {
+  stale           | "Stale air for the average child"  | "min"
   draft           | "Cold draft for the average child" | "min"
-  fan             | "Fan energy" | "kWh"
-  heat            | "Heat lost" | "kWh"
-  window_heat     | "The windows’ part of heat lost" | "kWh"
+  fan             | "Fan energy"                       | "kWh"
+  heat            | "Heat lost"                        | "kWh"
+  window_heat     | "The windows’ part of heat lost"   | "kWh"
 }
 
 // An amount is in the smallest unit that's shown, which is a minute or a tenth of a kilowatt-hour.

@@ -45,7 +45,7 @@ test "on a steady fan, a flush makes no room worse, except by its windows" (
 test "a flush can put off opening the windows, and so leave a room worse for a while" {
   aired = Design { ..steady, opens_windows: true }
   both = [aired, Design { ..aired, has_flush: true }].map(design => Replay(:fine, design))
-  expect both.map(replay => replay.opening(:english, 110)) == [:wide, :shut]
+  expect both.map(replay => replay.opening(:english, 110)) == [:wide_open, :shut]
   expect both.map(replay => replay.ppm(:english, 110)) == [1153, 1186]
 }
 

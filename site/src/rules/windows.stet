@@ -9,21 +9,21 @@ pub const closing_gap = 300
 
 pub const ajar_below_celsius = 5
 
-pub type Opening = shut | ajar | wide
+pub type Opening = shut | ajar | wide_open
 
 // In liters a second.
 pub fn Opening.flow(self, room: Room) -> Int {
-  spec wide_open = if room == :corridor { 0 } else if room == :hall { 600 } else { 150 }
+  spec most = if room == :corridor { 0 } else if room == :hall { 600 } else { 150 }
   claim match self {
     :shut => result == 0
-    :ajar => result * 3 == wide_open
-    :wide => result == wide_open
+    :ajar => result * 3 == most
+    :wide_open => result == most
   }
 
   match self {
     :shut => 0
     :ajar => room.window_flow / 3
-    :wide => room.window_flow
+    :wide_open => room.window_flow
   }
 }
 
@@ -43,7 +43,7 @@ pub fn decide(
   if before == :shut and ppm < design.opening_level { return :shut }
   if ppm <= design.opening_level - closing_gap { return :shut }
   if not day.has_class_in(room, minute) or day.has_exam_in(room, minute) { return :shut }
-  if day.is_raining(minute) or day.celsius < ajar_below_celsius { :ajar } else { :wide }
+  if day.is_raining(minute) or day.celsius < ajar_below_celsius { :ajar } else { :wide_open }
 }
 
 // The rule on the Assumptions tab, for claims to use.
@@ -64,7 +64,7 @@ pub spec fn follows_rule(
 
   is_open = is_wanted and may_open(day, design, room, minute)
   is_mild = day.celsius >= 5 and not day.is_raining(minute)
-  (now != :shut) == is_open and (now == :wide) == (is_open and is_mild)
+  (now != :shut) == is_open and (now == :wide_open) == (is_open and is_mild)
 }
 
 pub spec fn may_open(day: Day, design: Design, room: Room, minute: Minute) -> Bool {

@@ -6,7 +6,7 @@ import ./spells { spells }
 
 const aired = Design { fan_size: 2000, opens_windows: true }
 
-// Each time that a room's windows move, as in "09:25 wide, 150 L/s, 1203 ppm".
+// Each time that a room's windows move, as in "09:25 wide_open, 150 L/s, 1203 ppm".
 fn moves(replay: Replay, room: Room) -> List<Text> {
   spells(List.filled_by(day_length, minute => replay.opening(room, minute)))[1..].map(spell => {
     (flow, ppm) = (replay.window_flow(room, spell.start), replay.ppm(room, spell.start))
@@ -16,15 +16,16 @@ fn moves(replay: Replay, room: Room) -> List<Text> {
 
 test "windows open at the level, shut as the class leaves, and are ajar in the rain" {
   english = moves(Replay(:wet, aired), :english)
-  expect english[..2] == ["09:25 wide, 150 L/s, 1203 ppm", "09:55 shut, 0 L/s, 977 ppm"]
-  for later in ["11:44 wide", "12:00 ajar, 50 L/s", "13:20 ajar", "13:35 wide"] {
+  expect english[..2] == ["09:25 wide_open, 150 L/s, 1203 ppm", "09:55 shut, 0 L/s, 977 ppm"]
+  for later in ["11:44 wide_open", "12:00 ajar, 50 L/s", "13:20 ajar", "13:35 wide_open"] {
     expect english.any(move => move.starts_with(later))
   }
 }
 
 test "windows open exactly on the level, and shut exactly 300 ppm below it" {
   english = moves(Replay(:fine, Design { ..aired, opening_level: 1400 }), :english)
-  expect english.join("; ").contains("13:57 wide, 150 L/s, 1400 ppm; 14:10 shut, 0 L/s, 1100 ppm")
+  expect english.join("; ")
+    .contains("13:57 wide_open, 150 L/s, 1400 ppm; 14:10 shut, 0 L/s, 1100 ppm")
 }
 
 test "a locked room's windows never open, and the corridor has none" {
@@ -41,7 +42,7 @@ test "the hall stays shut through a double exam, and in a frost it only opens aj
 
 test "at exactly 5 °C windows open wide, and they stay so from the rehearsal into the concert" {
   hall = moves(Replay(:concert, Design { ..aired, fan_size: 2400, has_sensors: true }), :hall)
-  expect hall[hall.size - 2].starts_with("13:27 wide, 600 L/s")
+  expect hall[hall.size - 2].starts_with("13:27 wide_open, 600 L/s")
   expect hall[hall.size - 1].starts_with("15:15 shut")
 }
 

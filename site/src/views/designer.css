@@ -10,7 +10,7 @@
 
 .fan-size { grid-template-columns: 4.25rem minmax(0, 1fr) 4.6rem; margin-top: 0.6rem; }
 .headings { border-top: 1px solid var(--border); font-size: 0.75rem; white-space: nowrap; }
-.flow-rate { font-variant-numeric: tabular-nums; text-align: end; white-space: nowrap; }
+.readout { font-variant-numeric: tabular-nums; text-align: end; white-space: nowrap; }
 input[type="range"] { width: 100%; min-width: 0; min-height: 1.5rem; margin: 0; }
 
 select { width: 100%; height: 1.75rem; min-height: 0; margin-block: 0.125rem; padding-block: 0; }
@@ -18,7 +18,7 @@ select { width: 100%; height: 1.75rem; min-height: 0; margin-block: 0.125rem; pa
 
 /* In a narrow panel each room takes two lines, so that its controls stay big enough to touch. */
 @container (max-width: 32rem) {
-  .headings, .damper { grid-template-columns: minmax(0, 1fr) 6.5rem minmax(5rem, 0.6fr); row-gap: 0; padding-block: 0.25rem; }
+  .headings, .per-room { grid-template-columns: minmax(0, 1fr) 6.5rem minmax(5rem, 0.6fr); row-gap: 0; padding-block: 0.25rem; }
   .share { grid-area: 2 / 1; }
   .minimum { grid-area: 1 / 2 / 3; }
   .all-day { grid-area: 2 / 3; text-align: end; }

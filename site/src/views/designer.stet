@@ -10,8 +10,7 @@ import ../rules/school { Room }
 import ../rules/shortfall { Shortfall, fan_size_needed }
 import ../rules/spells { spells }
 import ../study
-import ./event_words { list_in_words }
-import ./labels { DesignTitle }
+import ./labels { DesignTitle, list_in_words }
 
 pub view Designer(side: Side) {
   live current = study.design_of(side)
@@ -20,7 +19,7 @@ pub view Designer(side: Side) {
     <DesignTitle side={side}/>
     <FanSize side={side} current={@current}/>
     <Switches side={side} current={@current}/>
-    <Dampers side={side} current={@current}/>
+    <RoomSettings side={side} current={@current}/>
     <Windows side={side} current={@current}/>
     <Footer side={side} current={@current}/>
   </section>
@@ -39,7 +38,7 @@ view FanSize(side: Side, current: Design) {
       value={current.fan_size}
       on.input={study.adjust_design(side, :fan_size(value))}
     />
-    <b class="flow-rate">"{current.fan_size.with_commas()} L/s"</b>
+    <b class="readout">"{current.fan_size.with_commas()} L/s"</b>
   </div>
 }
 
@@ -79,7 +78,8 @@ view Switches(side: Side, current: Design) {
   </div>
 }
 
-view Dampers(side: Side, current: Design) {
+// A row for each room: its share and minimum, the schedule that they give, and its air all day.
+view RoomSettings(side: Side, current: Design) {
   live schedule = fan.schedule(current)
   live short = Shortfall(current)
 
@@ -87,11 +87,11 @@ view Dampers(side: Side, current: Design) {
     <span>"Room"</span>
     <span class="share">"Its share"</span>
     <span class="minimum">"Minimum"</span>
-    <span class="flow-rate">"Schedule"</span>
+    <span class="readout">"Schedule"</span>
     <span class="all-day">"Its air, all day"</span>
   </div>
   for room in Room.all {
-    <div class="setting damper room-{room.name}">
+    <div class="setting per-room room-{room.name}">
       <span>{room.label}</span>
       <input
         type="range"
@@ -105,7 +105,7 @@ view Dampers(side: Side, current: Design) {
         on.input={study.adjust_design(side, :share(room, value))}
       />
       <MinimumPicker side={side} current={current} room={room}/>
-      <span class="flow-rate" class.danger={@short.under_minimum.has(room)}>
+      <span class="readout" class.danger={@short.under_minimum.has(room)}>
         "{@schedule[Int(room)].with_commas()} L/s"
       </span>
       <DayStrip side={side} room={room}/>
@@ -180,7 +180,7 @@ view Windows(side: Side, current: Design) {
         value={current.opening_level}
         on.input={study.adjust_design(side, :opening_level(value))}
       />
-      <b class="flow-rate">"{current.opening_level.with_commas()} ppm"</b>
+      <b class="readout">"{current.opening_level.with_commas()} ppm"</b>
     </div>
     <div class="setting locks" class.muted={not current.opens_windows}>
       <b>"Locked"</b>

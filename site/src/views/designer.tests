@@ -24,14 +24,14 @@ test "a bigger fan clears the air, costs more, and leaves the other design alone
 
 test "giving one room more takes it from the others" {
   tab = open_designs(time: "15:30")
-  expect tab.count(css(".side-a .damper.room-music .stale")) > 0
-  expect tab.count(css(".side-b .damper.room-music .stale")) == 0
+  expect tab.count(css(".side-a .per-room.room-music .stale")) > 0
+  expect tab.count(css(".side-b .per-room.room-music .stale")) == 0
   expect tab.count(role(:img, "Music is stale for 270 min")) == 1
   tab.type("Share for Music in Design A", "40")
   flows = [80, 80, 80, 96, 80, 320, 80, 288, 96].map(flow => "{flow} L/s")
-  expect tab.texts(css(".side-a .damper .flow-rate")) == flows
+  expect tab.texts(css(".side-a .per-room .readout")) == flows
   expect tab.texts(css(".side-a .supply")) == flows
-  expect tab.count(css(".side-a .damper.room-music .stale")) == 0
+  expect tab.count(css(".side-a .per-room.room-music .stale")) == 0
   expect so_far(tab, :a, stale_and_energy) == ["103 min a child", "8.7 kWh", "121.0 kWh"]
 }
 
@@ -148,7 +148,7 @@ test "nothing credits or blames the settings of a fan that isn't there" {
   go_to(tab, "09:58")
   expect summaries(tab) == ["No fan", "No fan"]
   expect tab.is_visible("There’s no fan. Its settings are kept for when it returns.")
-  for part in [".totals", ".supply", ".reading", ".damper", ".amount"] {
+  for part in [".totals", ".supply", ".reading", ".per-room", ".amount"] {
     expect tab.texts(css(".side-a {part}")) == tab.texts(css(".side-b {part}"))
   }
 

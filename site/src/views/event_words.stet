@@ -3,11 +3,7 @@ import ../rules/causes { Airing, Event, Service }
 import ../rules/days { Crowd }
 import ../rules/fan { sensor_full }
 import ../rules/school { Class }
-
-pub fn list_in_words(items: [Text]) -> Text {
-  last = items.last() else return ""
-  if items.size == 1 { last } else { "{items[..items.size - 1].join(", ")} and {last}" }
-}
+import ./labels { list_in_words }
 
 pub fn title(crowd: Crowd) -> Text {
   first = crowd.groups.first() else return "Empty"

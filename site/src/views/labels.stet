@@ -6,6 +6,11 @@ import ../rules/school { Room }
 import ../rules/shortfall { Shortfall }
 import ../study
 
+pub fn list_in_words(items: [Text]) -> Text {
+  last = items.last() else return ""
+  if items.size == 1 { last } else { "{items[..items.size - 1].join(", ")} and {last}" }
+}
+
 // An amount without its unit. Energy comes in tenths.
 pub fn amount_figure(measure: Measure, amount: Int) -> Text {
   if measure is :stale | :draft { "{amount}" } else { "{amount / 10}.{amount % 10}" }

@@ -19,7 +19,7 @@ fn look_of(side: Side, room: Room) -> Look {
   match study.comparison.side(side).opening(room, playback.minute) {
     :shut => :shut
     :ajar => :ajar
-    :wide => :wide_open
+    :wide_open => :wide_open
   }
 }
 
