@@ -52,6 +52,9 @@ fn land(event: TouchEvent) {
 fn follow(event: TouchEvent) {
   for touch in event.changed_touches {
     edit finger = @fingers.get(touch.identifier) else continue
+
+    // The browser's input event comes next, and sets this again. But it sends none for a finger
+    // that's back over `found`, and lifting that one mustn't apply a value that it has left.
     finger.pointed_at = none
     (across, down) = ((touch.client_x - finger.x).abs(), (touch.client_y - finger.y).abs())
     if finger.gesture is :tap | :brake and max(across, down) >= least_drag {

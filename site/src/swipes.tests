@@ -135,6 +135,19 @@ test "a touch that turns upward, is interrupted or stops a gliding page moves no
   expect tab.screen() == shown and tab.stored_keys(:local).is_empty()
 }
 
+test "a finger that strays from the handle and comes back leaves the slider as it was" {
+  set_time_limit(120s)
+  tab = open_on_phone()
+  tab.type(math_share, "30")
+  box = tab.bounding_box(math_share)
+  (x, y, comes_back) = (box.width / 2.0, box.height / 2.0, each(true, false))
+  tab.finger_down(math_share, x, y)
+  tab.finger_move(math_share, x + 18.0, y)
+  if comes_back { tab.finger_move(math_share, x, y) }
+  tab.finger_up()
+  expect (tab.value(math_share) == "30") == comes_back
+}
+
 test "the day plays on through a swipe from the timeline, and the timeline follows it" {
   set_time_limit(120s)
   tab = open_on_phone()
