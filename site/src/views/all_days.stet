@@ -63,6 +63,7 @@ pub view AllDays() {
     <data_table.Table table={@table} label="Both designs on every day">
       view cell(line, field) {
         match field {
+          "day" => <DayButton day={line.day}/>
           "stale_a" => <Amount measure={:stale} own={line.stale_a} other={line.stale_b}/>
           "stale_b" => <Amount measure={:stale} own={line.stale_b} other={line.stale_a}/>
           "draft_a" => <Amount measure={:draft} own={line.draft_a} other={line.draft_b}/>
@@ -71,7 +72,7 @@ pub view AllDays() {
           "fan_b" => <Amount measure={:fan} own={line.fan_b} other={line.fan_a}/>
           "heat_a" => <Amount measure={:heat} own={line.heat_a} other={line.heat_b}/>
           "heat_b" => <Amount measure={:heat} own={line.heat_b} other={line.heat_a}/>
-          else => <DayButton day={line.day}/>
+          else => "{@table.cell_text(line, field)}"
         }
       }
     </data_table.Table>

@@ -84,8 +84,7 @@ view Sides(selection: Selection) {
 // Each layer is painted over by the one before it, so what still shows is its own event's breath.
 view Layers(selection: Selection, events: [Event]) {
   live replay = study.comparison.side(selection.side)
-  live top =
-    chart.top_for(Side.all.flat_map(side => study.comparison.side(side).readings(selection.room)))
+  live top = chart.top_for_room(selection.room)
   live first_start = events.last()?.start else selection.minute
 
   <div>

@@ -90,7 +90,8 @@ pub view Timetable() {
           "draft_a" => <Draft minutes={line.draft_a}/>
           "draft_b" => <Draft minutes={line.draft_b}/>
           "stale_a" => <Minutes stale={line.stale_a} inherited={line.inherited_a}/>
-          else => <Minutes stale={line.stale_b} inherited={line.inherited_b}/>
+          "stale_b" => <Minutes stale={line.stale_b} inherited={line.inherited_b}/>
+          else => "{@table.cell_text(line, field)}"
         }
       }
     </data_table.Table>
