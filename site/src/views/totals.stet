@@ -32,6 +32,7 @@ pub view RunningTotals(side: Side) {
 
 view Total(label: Str, so_far: Outcome, measure: Measure) {
   live amount = so_far.amount(measure)
+  live unit: Text = if measure is :stale | :draft { "{measure.unit} a child" } else { measure.unit }
 
   <div>
     <dt>{label}</dt>
@@ -39,10 +40,7 @@ view Total(label: Str, so_far: Outcome, measure: Measure) {
       class.some-stale={measure == :stale and @amount > 0}
       class.some-draft={measure == :draft and @amount > 0}
     >
-      {amount_figure(measure, @amount)}
-      <small>
-        " {measure.unit}" if measure is :stale | :draft { " a child" }
-      </small>
+      {amount_figure(measure, @amount)} <small>" {@unit}"</small>
     </dd>
   </div>
 }
