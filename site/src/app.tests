@@ -1,7 +1,26 @@
 import test_tabs { css, open_tab }
-import ./helpers { go_to }
+import ./helpers { all_day, go_to }
 
 with test_tabs
+
+test "the example in README.md leads to the figures that it gives" {
+  tab = open_tab("/")
+  expect tab.has_text(css(".side-a .whole-day"), "day: 132 min stale (89 inherited)")
+  expect tab.has_text(css(".side-b .whole-day"), "day: 0 min stale")
+
+  go_to(tab, "10:55")
+  tab.click("Explain English under Design A")
+  expect tab.texts(css("dialog .side-a .pill")) == ["1,509 ppm"]
+  expect tab.texts(css(".cause b"))[..2] == ["Lesson: Frogs", "Lesson: Foxes"]
+  expect tab.texts(css(".cause .part")) == ["+975", "+114", "420"]
+  tab.click("Close")
+
+  tab.click("Change the designs")
+  expect all_day(tab, :a, [:stale, :fan, :heat]) == ["84 min", "8.7 kWh", "121.0 kWh"]
+  expect all_day(tab, :b, [:stale, :fan, :heat]) == ["0 min", "9.0 kWh", "129.8 kWh"]
+  tab.click("Flush between lessons in Design A")
+  expect all_day(tab, :a, [:stale, :fan, :heat]) == ["66 min", "10.1 kWh", "126.7 kWh"]
+}
 
 test "choosing a day changes both plans" {
   tab = open_tab("/")
